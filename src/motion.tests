@@ -1,0 +1,46 @@
+import ./railway { Gradient, Limit, Line }
+import ./samples { level_line, railcar, short_line }
+
+fn run_time(line: Line) -> Int { clear_run(Route(line, railcar(), :down)).size }
+
+// 4 km is 40 s of acceleration, 160 s at 20 m/s and 40 s of braking.
+test "a level run takes the textbook time" { expect (run_time(short_line()) - 240).abs() <= 1 }
+
+// The limit and the train make 500 m at half speed, which loses 25 s, and each change loses 5 s.
+test "a limit costs the textbook time" {
+  line = Line { ..short_line(), limits: [Limit { from: 1_500_000, to: 1_900_000, speed: 10_000 }] }
+  expect (run_time(line) - run_time(short_line()) - 35).abs() <= 1
+}
+
+fn long_hill(grade: Int) -> Line {
+  gradients: List<Gradient> = [Gradient { from: 0, to: 30_000_000, grade }]
+  Line { ..level_line([10_000, 10_000, 10_000], 1, 2), gradients }
+}
+
+// 2 kW/t lifts a train up 1 in 50 at 10.2 m/s.
+test "a heavy train settles at its balancing speed on a climb" {
+  positions = clear_run(Route(long_hill(20_000), Stock { ..railcar(), power: 2000 }, :down))
+  expect (positions[1001] - positions[1000] - 10_200).abs() <= 50
+}
+
+// v²/2b, where gravity adds to the brakes or takes from them.
+test "braking starts sooner downhill, and ends at the signal" {
+  (grade, meters) = each((0, 400), (-20_000, 658), (20_000, 287))
+  var motion = Motion(Route(long_hill(grade), railcar(), :down), 10_000_000)
+  while not motion.is_checked(railcar()) { motion.step(railcar()) }
+  expect ((10_000_000 - motion.position) / 1000 - meters).abs() <= 20  // a second's travel
+
+  for _ in 0..100 { motion.step(railcar()) }
+  expect (motion.position, motion.speed) == (10_000_000, 0)
+}
+
+test "a train on its braking curve can stay on it" (
+  distance: units.Distance,
+  target: Speed,
+  braking: Braking,
+) {
+  speed = approach_speed(distance, target, braking)
+  if speed > target {
+    expect approach_speed(distance - speed, target, braking) >= speed - braking
+  }
+}
