@@ -57,7 +57,9 @@ pub fn Line.facing(self, direction: Direction, at: Int) -> Int {
 // section n of the journey, and the last one leads into the far station. The shared track runs from
 // the signal `entry` to the signal `exit`.
 pub data Signals { positions: List<Int>, entry: Size, exit: Size }
-  where entry < exit < positions.size
+  where 0 < entry < exit < positions.size and positions.is_sorted()
+
+pub fn Signals.last(self) -> Size { @positions.size - 1 }
 
 pub fn Line.signals(self, direction: Direction) -> Signals {
   count = @sections.size
