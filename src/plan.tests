@@ -1,0 +1,74 @@
+import ./samples { plan_head, plan_with }
+
+const round_trip = "service D down railcar 08:00 returns=U\nservice U up railcar 08:20"
+
+test "a service is booked for its normal running time, unless its arrival is given" {
+  plan = plan_with("{round_trip} arrives=08:30\nlimit 2km 3km 20km/h")
+  expect (plan.services[0].arrival - units.clock("08:06:30")).abs() <= 1
+  expect plan.services[1].arrival == units.clock("08:30")
+  expect plan.clear_by == units.clock("08:20")
+}
+
+test "return workings are chained into diagrams, in whatever order they're written" {
+  plan =
+    plan_with("service E down railcar 09:00\n{round_trip} returns=E\nservice X up railcar 07:00")
+  diagrams = plan.roster.diagrams.map(diagram => {
+    diagram.workings.map(working => plan.services[working.service].name).join(" ")
+  })
+
+  expect diagrams.join(", ") == "D U E, X"
+}
+
+test "parts that don't fit together are refused" {
+  (statements, line_number, message) = each(
+    ("service D up railcar 09:00", 12, "there's already a service D"),
+    ("service X up tram 09:00", 12, "there's no train tram"),
+    ("service X up railcar 09:00 arrives=09:00", 12, "X has to arrive after it departs"),
+    ("service X up railcar 07:00 returns=Y", 12, "there's no service Y"),
+    ("service X down railcar 07:00 returns=U", 12, "another service already returns as U"),
+    ("service X up railcar 07:00 returns=X", 12, "the return working X has to run the other way"),
+    ("service X up railcar 08:00 returns=D", 12, "the return working D has to depart after X"),
+    ("limit 6km 7km 20mph", 12, "the line ends at 6.9km"),
+    ("gradient 6km 7km 1%", 12, "the line ends at 6.9km"),
+    ("gradient 2km 4km 1%\ngradient 1km 3km 1%", 12, "this overlaps the gradient on line 13"),
+    ("gradient 1km 2km 6%", 10, "going down, train railcar couldn't start on the climb at 1.1km"),
+    ("gradient 1km 2km -6%", 10, "going down, train railcar couldn't stop on the descent at 1.1km"),
+    ("section C 1km 50mph shared", 12, "the shared sections have to be next to each other"),
+  )
+
+  expect plan_with("{round_trip}\n{statements}") fails Mistake { line_number, message }
+}
+
+fn plan_with_freight(length: Str, options: Str) -> Plan {
+  plan_with("""
+    train freight length={length} speed=60mph accel=0.2m/s2 brake=0.3m/s2
+    service F up freight 07:00 {options}
+    {round_trip}
+    """)
+}
+
+test "a train has to fit beyond the shared track" {
+  expect plan_with_freight("2000m", "").services.size == 3
+  message = "going up, train freight is too long to stand clear beyond the shared track"
+  expect plan_with_freight("2001m", "") fails Mistake { line_number: 11, message }
+}
+
+test "a return working can't change its train" {
+  message = "the return working D has to use the same kind of train"
+  expect plan_with_freight("500m", "returns=D") fails Mistake { line_number: 11, message }
+}
+
+test "a plan with a part missing is refused" {
+  expect Plan.parse("") fails Mistake { message: "the plan needs a 'from' station", .. }
+  expect Plan.parse(plan_head) fails Mistake { message: "the plan needs a service", .. }
+  expect Plan.parse(plan_head.replace("shared", "")) fails Mistake {
+    message: "the plan needs a shared section",
+    ..,
+  }
+
+  message = "the plan needs a double-track section at each end, where trains can wait and pass"
+  expect Plan.parse("from A\nto B\nsection S 1km 50mph shared") fails Mistake {
+    line_number: none,
+    message,
+  }
+}
