@@ -1,0 +1,194 @@
+// Runs a timetable under one passing order. In each second, trains ask for the sections that they
+// need, and then they all move.
+import ./delays { Cause, Ledger }
+import ./interlocking { Interlocking, Refusal }
+import ./outcome { Outcome, Run }
+import ./passing { Group, Turns }
+import ./plan { Plan }
+import ./railway { Direction }
+import ./roster { Roster }
+import ./train { Train }
+
+// A service whose train is at the origin, and when it can leave.
+data Departure { service: Size, ready: Int, ledger: Ledger }
+
+// When a service's tail left the shared track.
+data Clearance { service: Size, time: Int }
+
+// One direction's trains. `running` matches the holds of the interlocking's road, place for place.
+type Side {
+  waiting: List<Departure> = [],  // in the order that they'll leave
+  running: List<Train> = [],
+  last_departed: Size? = none,
+  last_clearance: Clearance? = none,
+}
+
+type Simulation {
+  plan: read Plan,
+  return_workings: Map<Size, Size> = Map(),
+  interlocking: Interlocking,
+  turns: Turns,
+  sides: [Side; 2],
+  runs: List<Run> = [],
+  now: Int = 0,
+}
+
+pub fn run(plan: Plan, roster: Roster, group: Group) -> Outcome {
+  var simulation = Simulation {
+    plan,
+    interlocking: Interlocking(plan.line),
+    turns: Turns(group),
+    sides: [Side {}, Side {}],
+  }
+
+  simulation.place_trains(roster)
+  while simulation.next_busy_second() is some(second) {
+    simulation.now = second
+    simulation.step()
+  }
+
+  var runs = take simulation.runs
+  runs.sort_by(each => each.admitted)
+  Outcome { group, runs }
+}
+
+fn Simulation.side(self, direction: Direction) -> edit Side { @sides[Int(direction)] }
+
+fn Simulation.place_trains(edit self, roster: Roster) {
+  for diagram in roster.diagrams {
+    for index, working in diagram.workings {
+      if index == 0 {
+        @queue(working.service, none)
+      } else {
+        @return_workings[diagram.workings[index - 1].service] = working.service
+      }
+    }
+  }
+}
+
+// Puts a service in line at its origin. `inbound` is the one that has just brought its train in.
+fn Simulation.queue(edit self, service: Size, inbound: Size?) {
+  booked = @plan.services[service]
+  var ledger = Ledger(), ready = booked.departure + booked.late_start
+  ledger.charge(:late_start, booked.late_start)
+  turned = @now + @plan.turnaround
+  if inbound is some(other) and turned > ready {
+    ledger.charge(:inbound(other), turned - ready)
+    ready = turned
+  }
+
+  edit waiting = @side(booked.direction).waiting
+  place = waiting.partition_point(other => (other.ready, other.service) < (ready, service))
+  waiting.insert(place, Departure { service, ready, ledger })
+}
+
+// Returns none when every service has arrived.
+fn Simulation.next_busy_second(self) -> Int? {
+  if @sides.any(side => not side.running.is_empty()) { return @now }
+  max(@now, try @sides.filter_map(side => side.waiting.first()?.ready).min())
+}
+
+fn Simulation.step(edit self) {
+  for direction in Direction.all {
+    @depart(direction)
+    for place in 0..@side(direction).running.size { @signal(direction, place) }
+  }
+
+  @now += 1
+  for direction in Direction.all { @move(direction) }
+}
+
+fn Simulation.depart(edit self, direction: Direction) {
+  next = @side(direction).waiting.first() else return
+  if next.ready > @now { return }
+  journey = @plan.services[next.service].journey
+  if not @interlocking.depart(direction, next.service, journey.route.stock.length) { return }
+
+  now = @now
+  stop = @interlocking.road(direction).signals.positions[1]
+  edit side = @side(direction)
+  var departure = side.waiting.remove(0)
+  if now > departure.ready {
+    ahead = side.last_departed else panic("a train was held on an empty line")
+    departure.ledger.charge(:following(ahead), now - departure.ready)
+  }
+
+  side.last_departed = departure.service
+  side.running.push(Train(departure.service, journey, now, departure.ledger, stop))
+}
+
+// Clears signals for a train, at the last moment that saves it from braking.
+fn Simulation.signal(edit self, direction: Direction, place: Size) {
+  while @side(direction).running[place].needs_next_section() {
+    if @request_section(direction, place) is some(cause) {
+      @side(direction).running[place].checked_by = cause
+      return
+    }
+  }
+}
+
+// Gives a train its next section, or says why not.
+fn Simulation.request_section(edit self, direction: Direction, place: Size) -> Cause? {
+  signal = @interlocking.road(direction).holds[place].front
+  if signal == @interlocking.road(direction).signals.last() {
+    @side(direction).running[place].authorize(none)
+    return none
+  }
+
+  is_entering = signal == @interlocking.road(direction).signals.entry
+  if is_entering and @reason_to_hold(direction, place) is some(cause) { return cause }
+  if @interlocking.advance(direction, place) is some(refusal) { return cause_of(refusal) }
+
+  if is_entering {
+    @turns.admit(direction)
+    @side(direction).running[place].admitted = @now
+  }
+
+  stop = @interlocking.road(direction).signals.positions[signal + 1]
+  @side(direction).running[place].authorize(stop)
+  none
+}
+
+// Why a train can't have the shared track yet. Of several reasons, a safety rule comes first.
+fn Simulation.reason_to_hold(self, direction: Direction, place: Size) -> Cause? {
+  if @interlocking.refusal(direction, place) is some(refusal) { return cause_of(refusal) }
+
+  opposite = @interlocking.road(direction.opposite())
+  rival = opposite.holds.first_where(hold => hold.front == opposite.signals.entry)
+  if rival is some(hold) and @turns.must_yield(direction) { return :opposing(hold.service) }
+
+  clearance = try @side(direction.opposite()).last_clearance
+  if @now < clearance.time + @plan.changeover { :changeover(clearance.service) } else { none }
+}
+
+fn cause_of(refusal: Refusal) -> Cause {
+  match refusal {
+    :occupied(other) => :following(other)
+    :opposed(other) => :opposing(other)
+    :no_room(other) => :no_room(other)
+  }
+}
+
+fn Simulation.move(edit self, direction: Direction) {
+  // This moves on each second that the shared track is held, and stays when it's freed.
+  if @interlocking.last_on_shared_track(direction) is some(service) {
+    @side(direction).last_clearance = Clearance { service, time: @now }
+  }
+
+  for place, edit train in @sides[Int(direction)].running {
+    train.step()
+    @interlocking.release(direction, place, train.tail())
+  }
+
+  if @side(direction).running.first() is some(leader) and leader.has_arrived() {
+    @arrive(direction)
+  }
+}
+
+fn Simulation.arrive(edit self, direction: Direction) {
+  service = @interlocking.road(direction).holds[0].service
+  @interlocking.arrive(direction)
+  train = @side(direction).running.remove(0)
+  @runs.push(train.into_run(@plan.services[service]))
+  if @return_workings.get(service) is some(next) { @queue(next, service) }
+}

@@ -1,0 +1,70 @@
+import ./delays { Charge }
+import ./samples { plan_with }
+
+fn runs_of(statements: Str, group: Group = 1) -> List<Run> {
+  plan = plan_with(statements)
+  run(plan, plan.roster, group).runs
+}
+
+fn Run.causes(self) -> List<Cause> { @ledger.charges.map(charge => charge.cause) }
+
+test "trains that don't meet run to time" {
+  runs = runs_of("service D down railcar 08:00\nservice U up railcar 32:00")
+  expect runs.map(each => each.departed) == [8 * 3600, 32 * 3600]
+  expect runs.all(each => each.delay == 0 and each.causes().is_empty())
+}
+
+test "a lone train's delay is its late start and the limits, less its slack" {
+  runs = runs_of("service D down railcar 08:00 arrives=08:07:30 late=2min\nlimit 3km 3.4km 36km/h")
+  expect runs[0].causes() == [:late_start, :speed_limits, :schedule]
+  for index, seconds in [120, 35, -60] {
+    expect (runs[0].ledger.charges[index].seconds - seconds).abs() <= 1
+  }
+}
+
+// D's tail clears at 5 km, after 270 s. U would have passed its signal after 120 s, and loses 20 s
+// more in starting from rest. That's counted with the changeover, which was the last to hold it.
+test "an opposing train waits for the tail to clear, and then for the changeover" {
+  runs = runs_of("service D down railcar 08:00\nservice U up railcar 08:00\nchangeover 45s")
+  expect runs[0].delay == 0
+  expect runs[1].causes() == [:opposing(0), :changeover(0)]
+  expect runs[1].admitted == 8 * 3600 + 270 + 45
+  expect (runs[1].delay - (150 + 45 + 20)).abs() <= 1
+}
+
+test "a return working waits for its train to come in and turn around" {
+  runs = runs_of("service D down railcar 08:00 late=10min returns=U\nservice U up railcar 08:15")
+  expect runs[1].departed == runs[0].arrived() + 300
+  expect runs[1].ledger.charges == [Charge { cause: :inbound(0), seconds: runs[1].delay }]
+}
+
+test "a train that's ready goes ahead of one that's late" {
+  runs = runs_of("service A down railcar 08:00 late=20min\nservice B down railcar 08:05")
+  expect runs.map(each => each.delay) == [0, 1200]
+}
+
+fn queues(downs: Int, ups: Int) -> Text {
+  List
+    .filled_by(
+      downs + ups,
+      n => "service T{n} {if n < downs { "down" } else { "up" }} railcar 08:00",
+    )
+    .join("\n")
+}
+
+test "the passing order decides between queues, and waits for no train that isn't there" {
+  (group, order) =
+    each((1, "0 5 1 6 2 3 4"), (2, "0 1 5 6 2 3 4"), (3, "0 1 2 5 6 3 4"), (9, "0 1 2 3 4 5 6"))
+  expect runs_of(queues(5, 2), group).map(each => "{each.service}").join(" ") == order
+}
+
+test "a train is held at the entry until the long train ahead gives up its berth" {
+  runs = runs_of("""
+    train freight length=1100m speed=72km/h accel=0.5m/s2 brake=0.5m/s2
+    service F down freight 08:00
+    service D down railcar 08:04
+    """)
+
+  expect runs[1].causes() == [:no_room(0)]
+  expect runs[1].admitted == runs[0].arrived()
+}
