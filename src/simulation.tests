@@ -1,4 +1,6 @@
+import ./audit
 import ./delays { Charge }
+import ./random_plans
 import ./samples { plan_with }
 
 fn runs_of(statements: Str, group: Group = 1) -> List<Run> {
@@ -68,3 +70,12 @@ test "a train is held at the entry until the long train ahead gives up its berth
   expect runs[1].causes() == [:no_room(0)]
   expect runs[1].admitted == runs[0].arrived()
 }
+
+fn audit_random_plan(seed: u32) {
+  plan = Plan.parse(random_plans.plan_text(seed))
+  audit.check_rules(plan, plan.roster, run(plan, plan.roster, 1 + Int(seed) % 3))
+}
+
+test "any plan is run to the end within the rules" (seed: u32) { audit_random_plan(seed) }
+
+test "a second that rounding wins back isn't credited to another train" { audit_random_plan(784) }

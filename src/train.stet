@@ -12,7 +12,8 @@ pub type Train {
   motion: Motion,
   ledger: Ledger,
   positions: List<Int> = [],
-  clear_seconds: Size = 0,  // how long a clear run takes to get this far
+  clear_seconds: Size = 0,   // how long a clear run takes to get this far
+  losses: List<Cause> = [],  // one for each second that it's behind a clear run
   pub admitted: Int? = none,
   pub checked_by: Cause? = none,
 }
@@ -43,22 +44,26 @@ pub fn Train.step(edit self) {
   @motion.step(@journey.route.stock)
   @positions.push(@motion.position)
 
-  var lost = 1
   while @journey.clear_run.get(@clear_seconds) is some(position) and position <= @motion.position {
     @clear_seconds += 1
-    lost -= 1
   }
 
-  if lost != 0 {
-    @ledger.charge(@checked_by else panic("time was lost on green signals"), lost)
+  // Rounding can win back a second, which cancels the latest loss.
+  lost = @positions.size - @clear_seconds
+  @losses.truncate(max(lost, 0))
+  if lost > @losses.size {
+    @losses.push(@checked_by else panic("time was lost on green signals"))
   }
 }
 
 pub fn Train.into_run(take self, booked: Service) -> Run {
   var ledger = take @ledger
-  normal_seconds = booked.journey.normal_seconds
-  ledger.charge(:speed_limits, booked.journey.clear_run.size - normal_seconds)
-  ledger.charge(:schedule, normal_seconds - (booked.arrival - booked.departure))
+  for spell in @losses.chunks_by(cause => cause) { ledger.charge(spell[0], spell.size) }
+
+  limited = booked.journey.clear_run.size - booked.journey.normal_seconds
+  unhindered = @positions.size - @losses.size - limited
+  ledger.charge(:speed_limits, limited)
+  ledger.charge(:schedule, unhindered - (booked.arrival - booked.departure))
   Run {
     service: @service,
     departed: @departed,

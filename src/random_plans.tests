@@ -1,0 +1,61 @@
+// Makes up small, crowded plans, with ties, tiny sections, long trains and abrupt gradients.
+import random { Rng }
+
+fn pick(edit rng: Rng, choices: [Int]) -> Int { choices[rng.below(choices.size)] }
+
+pub fn plan_text(seed: u32) -> Text {
+  var rng = random.new(seed), lines: List<Text> = ["from Ash", "to Bay"], lengths = [0, 0, 0]
+  for part, track in ["", "shared", ""] {
+    for _ in 0..=rng.below(4) {
+      meters = pick(edit rng, [1, 15, 120, 400, 400, 900])
+      lengths[part] += meters
+      lines.push("section S{lines.size} {meters}m {pick(edit rng, [40, 90, 200])}km/h {track}")
+    }
+  }
+
+  total = lengths.sum()
+  var at = 0
+  while at < total {
+    to = min(at + 1 + rng.below(1200), total)
+    lines.push("gradient {at}m {to}m {pick(edit rng, [-3, -1, 0, 1, 3])}%")
+    at = to
+  }
+
+  for direction in ["", "down", "up"] {
+    from = rng.below(total)
+    to = min(from + 1 + rng.below(600), total)
+    lines.push("limit {from}m {to}m {pick(edit rng, [10, 30, 250])}km/h {direction}")
+  }
+
+  for kind in 0..2 {
+    length = 1 + rng.below(min(min(lengths[0], lengths[2]), pick(edit rng, [100, 1000])))
+    rates = "accel=0.{pick(edit rng, [31, 50, 99])}m/s2 brake=0.{pick(edit rng, [31, 50, 99])}m/s2"
+    lines.push("train K{kind} length={length}m speed=160km/h {rates} power={1 + rng.below(12)}kW/t")
+  }
+
+  for diagram in 0..=rng.below(5) { lines.append(diagram_lines(edit rng, diagram)) }
+  for setting in ["turnaround", "changeover", "tolerance"] {
+    lines.push("{setting} {pick(edit rng, [0, 40, 200])}s")
+  }
+
+  lines.join("\n")
+}
+
+fn diagram_lines(edit rng: Rng, diagram: Int) -> List<Text> {
+  (kind, first_way, last) = (rng.below(2), rng.below(2), rng.below(4))
+  var lines = List<Text>(), minute = rng.below(4)
+  for leg in 0..=last {
+    direction = if (first_way + leg) % 2 == 0 { "down" } else { "up" }
+    var line = "service T{diagram}.{leg} {direction} K{kind} 00:{minute.zero_pad(2)}"
+    if rng.chance(0.2) { line.add(" late={rng.below(600)}s") }
+    if rng.chance(0.3) {
+      line.add(" arrives=00:{(minute + 1 + rng.below(15)).zero_pad(2)}")
+    }
+
+    if leg < last { line.add(" returns=T{diagram}.{leg + 1}") }
+    lines.push(line)
+    minute += 1 + rng.below(12)
+  }
+
+  lines
+}
