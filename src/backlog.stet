@@ -1,0 +1,26 @@
+// Whether the backlog clears. It's made of the trains that other trains have made too late, since
+// no passing order or cancellation can help with a late start or a speed limit.
+import ./outcome { Outcome, Run }
+import ./plan { Plan }
+
+// How far a train's knock-on delay is beyond the tolerance, after any slack has been used.
+fn excess(plan: Plan, run: Run) -> Int { min(run.delay, run.ledger.knock_on()) - plan.tolerance }
+
+pub fn is_overdue(plan: Plan, run: Run) -> Bool {
+  run.arrived() > plan.clear_by and excess(plan, run) > 0
+}
+
+pub fn clears(plan: Plan, outcome: Outcome) -> Bool {
+  not outcome.runs.any(run => is_overdue(plan, run))
+}
+
+// Returns when the last train of the backlog arrives, or none if there never is one.
+pub fn last_arrival(plan: Plan, outcome: Outcome) -> Int? {
+  outcome.runs.filter_map(run => if excess(plan, run) > 0 { run.arrived() } else { none }).max()
+}
+
+// The best order is one that clears, and then the one with the least delay. The first wins a tie.
+pub fn best(plan: Plan, outcomes: [Outcome]) -> read Outcome {
+  outcomes.min_by(each => (not clears(plan, each), each.total_delay()))
+    else panic("no order was run")
+}

@@ -1,0 +1,34 @@
+import ./samples { plan_with }
+import ./simulation
+import ./units
+
+fn alternating(plan: Plan) -> Outcome { simulation.run(plan, plan.roster, 1) }
+
+// U loses 200 s to D, and arrives at 08:09:50.
+const meeting = "service D down railcar 08:00\nservice U up railcar 08:00"
+
+test "a backlog is a train beyond the tolerance, and has to be in by the deadline" {
+  (settings, expected) = each(
+    ("tolerance 199s", false),
+    ("tolerance 200s", true),
+    ("tolerance 0s\nclear-by 08:09:49", false),
+    ("tolerance 0s\nclear-by 08:09:50", true),
+  )
+
+  plan = plan_with("{meeting}\n{settings}")
+  expect clears(plan, alternating(plan)) == expected
+  expect last_arrival(plan, alternating(plan))
+    == if plan.tolerance < 200 { units.clock("08:09:50") } else { none }
+}
+
+test "a train's own delay isn't a backlog, and nor is a wait that its slack covers" {
+  plan = plan_with("tolerance 0s\n{meeting} {each("late=60min", "arrives=08:10")}")
+  expect last_arrival(plan, alternating(plan)) is none
+}
+
+test "an order that clears beats one with less delay that doesn't" {
+  plan = plan_with("tolerance 0s\n{meeting}")
+  outcomes =
+    ["", "late=60min", "late=30min"].map(late => alternating(plan_with("{meeting} {late}")))
+  expect best(plan, outcomes).total_delay() == 1800
+}
