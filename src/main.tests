@@ -36,8 +36,8 @@ test "the orders are compared, and the delays are explained" with scenarios {
       DELAYS (groups of 7)
       Service  From  Booked    Left      Due       Arrived   Delay  Causes
       D        Ash   08:00:00  08:00:00  08:06:30  08:06:30     0s
-      U        Bay   08:00:00  08:00:00  08:06:30  08:09:50  3m20s   2m31s  opposing D
-                                                                       49s  changeover after D
+      U        Bay   08:00:00  08:00:00  08:06:30  08:09:50  3m20s   2m50s  opposing D
+                                                                       30s  changeover after D
       R        Ash   08:12:00  08:14:50  08:18:30  08:21:20  2m50s   2m50s  waiting for its train off U
       """
   })

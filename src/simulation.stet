@@ -121,7 +121,7 @@ fn Simulation.depart(edit self, direction: Direction) {
 fn Simulation.signal(edit self, direction: Direction, place: Size) {
   while @side(direction).running[place].needs_next_section() {
     if @request_section(direction, place) is some(cause) {
-      @side(direction).running[place].checked_by = cause
+      @side(direction).running[place].hold(cause)
       return
     }
   }

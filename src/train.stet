@@ -1,5 +1,6 @@
-// A train that's out on the line. It compares its progress with a clear run's, and charges the time
-// that it loses to whatever last checked it. So braking and getting back to speed are counted too.
+// A train that's out on the line. It compares its progress with a clear run's. Time that it loses
+// at a red signal is charged to whatever keeps that red, and time lost in getting back to speed is
+// charged to what made it brake.
 import ./delays { Cause, Ledger }
 import ./motion { Motion }
 import ./outcome { Run }
@@ -15,7 +16,8 @@ pub type Train {
   clear_seconds: Size = 0,   // how long a clear run takes to get this far
   losses: List<Cause> = [],  // one for each second that it's behind a clear run
   pub admitted: Int? = none,
-  pub checked_by: Cause? = none,
+  held_by: Cause? = none,
+  slowed_by: Cause? = none,
 }
 
 // `ledger` has the delay before departure, and `stop` is the first red signal.
@@ -31,8 +33,14 @@ pub fn Train.new(
 
 pub fn Train.needs_next_section(self) -> Bool { @motion.is_checked(@journey.route.stock) }
 
+pub fn Train.hold(edit self, cause: Cause) {
+  if @held_by is none { @slowed_by = cause }
+  @held_by = cause
+}
+
 // With no signal to stop at, the train may run into the far station.
 pub fn Train.authorize(edit self, signal: Int?) {
+  @held_by = none
   @motion.authorize(@journey.route, signal else @journey.route.finish)
 }
 
@@ -52,7 +60,7 @@ pub fn Train.step(edit self) {
   lost = @positions.size - @clear_seconds
   @losses.truncate(max(lost, 0))
   if lost > @losses.size {
-    @losses.push(@checked_by else panic("time was lost on green signals"))
+    @losses.push(@held_by else @slowed_by else panic("time was lost on green signals"))
   }
 }
 
