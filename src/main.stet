@@ -4,6 +4,7 @@ import io
 import parallel
 import system
 import ./backlog
+import ./chart
 import ./passing { Group }
 import ./plan { Plan }
 import ./report
@@ -14,6 +15,8 @@ data Options {
   plan: cli.File,
   groups: List<Group>,  // compare alternating with groups of N, in place of 2, 3 and 4
   show: Group?,  // give the details for groups of N (1 is alternating), in place of the best order
+  width: chart.Width = 64,  // draw the line N columns wide
+  minutes: chart.Minutes = 2,  // draw N minutes in each row
 }
 
 Options is cli.Cli { plan as "PLAN", groups as "--group N", show as "--show N" }
@@ -34,6 +37,7 @@ fn study(plan: Plan, options: Options) -> Text {
   parts = [
     report.introduction(plan),
     report.comparison(plan, outcomes),
+    chart.draw(plan, shown, chart.Scale { width: options.width, minutes: options.minutes }),
     report.delay_table(plan, shown),
   ]
 
