@@ -9,6 +9,7 @@ import ./passing { Group }
 import ./plan { Plan }
 import ./report
 import ./simulation
+import ./spread
 
 // Runs a timetable through a stretch of single track, and compares passing orders.
 data Options {
@@ -39,6 +40,7 @@ fn study(plan: Plan, options: Options) -> Text {
     report.comparison(plan, outcomes),
     chart.draw(plan, shown, chart.Scale { width: options.width, minutes: options.minutes }),
     report.delay_table(plan, shown),
+    spread.describe(plan, shown),
   ]
 
   parts.join("\n")

@@ -43,6 +43,25 @@ test "the orders are compared, and the delays are explained" with scenarios {
   })
 }
 
+test "a delay is traced through the trains that passed it on" with scenarios {
+  with_plan(meeting, () => {
+    expect part_of("plan", "HOW") == """
+      HOW DELAYS SPREAD (alternating)
+      Service  Received  Passed on  To
+      D              0s      3m20s  U 3m20s
+      U           3m20s      2m50s  R 2m50s
+      The worst knock-on delay, traced back to its start:
+        D cost U 3m20s
+      """
+  })
+}
+
+test "the trace follows a delay onto a return working" with scenarios {
+  with_plan("{meeting}\nturnaround 10min", () => {
+    expect part_of("plan", "HOW").ends_with("start:\n  D cost U 3m20s\n  U cost R 7m50s")
+  })
+}
+
 test "a mistake is reported with its own exit code, and no report" with scenarios {
   with_plan("service D down tram 08:00", () => {
     expect run_command("plan")
