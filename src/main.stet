@@ -7,6 +7,7 @@ import ./backlog
 import ./chart
 import ./passing { Group }
 import ./plan { Plan }
+import ./recovery
 import ./report
 import ./simulation
 import ./spread
@@ -41,6 +42,7 @@ fn study(plan: Plan, options: Options) -> Text {
     chart.draw(plan, shown, chart.Scale { width: options.width, minutes: options.minutes }),
     report.delay_table(plan, shown),
     spread.describe(plan, shown),
+    report.suggestions(plan, shown, recovery.suggest(plan, shown.group)),
   ]
 
   parts.join("\n")

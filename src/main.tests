@@ -62,6 +62,26 @@ test "the trace follows a delay onto a return working" with scenarios {
   })
 }
 
+test "no cancellation is suggested for a backlog that clears" with scenarios {
+  with_plan(meeting, () => {
+    expect part_of("plan", "SUGGESTED") == """
+      SUGGESTED CANCELLATIONS (alternating)
+      None, since no train arrives after 08:12:00 with over 10m00s of knock-on delay.
+      """
+  })
+}
+
+test "a suggestion says where it leaves a train" with scenarios {
+  with_plan("{meeting}\ntolerance 1min", () => {
+    expect part_of("plan", "SUGGESTED") == """
+      SUGGESTED CANCELLATIONS (alternating)
+      The backlog won't clear: 1 train arrives after 08:12:00 with over 1m00s of knock-on delay.
+        Cancel D (08:00 from Ash), which has no return working, so its train is left at Ash.
+      With 1 service canceled it clears, and the total delay goes from 6m10s to 0s.
+      """
+  })
+}
+
 test "a mistake is reported with its own exit code, and no report" with scenarios {
   with_plan("service D down tram 08:00", () => {
     expect run_command("plan")

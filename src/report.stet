@@ -5,6 +5,8 @@ import ./delays { Cause }
 import ./outcome { Outcome, Run }
 import ./passing { order_name }
 import ./plan { Plan }
+import ./recovery { Proposal }
+import ./roster { Cancellation }
 import ./units { clock_text, distance_text, span_text }
 
 pub fn introduction(plan: Plan) -> Text {
@@ -80,4 +82,43 @@ fn cause_text(plan: Plan, cause: Cause) -> Text {
     :speed_limits => "temporary speed limits"
     :schedule => "booked running time"
   }
+}
+
+// `outcome` is the timetable as it stands, and `proposal` is with the suggested cancellations.
+pub fn suggestions(plan: Plan, outcome: Outcome, proposal: Proposal) -> Text {
+  heading = "SUGGESTED CANCELLATIONS ({order_name(outcome.group)})\n"
+  too_late =
+    "after {clock_text(plan.clear_by)} with over {span_text(plan.tolerance)} of knock-on delay"
+  if proposal.cancellations.is_empty() {
+    return heading + "None, since no train arrives {too_late}.\n"
+  }
+
+  overdue = outcome.runs.count(run => backlog.is_overdue(plan, run))
+  canceled = proposal.canceled_count().with_noun("service", "services")
+  (before, after) = (span_text(outcome.total_delay()), span_text(proposal.outcome.total_delay()))
+  heading
+    + "The backlog won't clear: {overdue.with_noun("train arrives", "trains arrive")} {too_late}.\n"
+    + cancellation_list(plan, proposal.cancellations)
+    + "With {canceled} canceled it clears, and the total delay goes from {before} to {after}.\n"
+}
+
+fn cancellation_list(plan: Plan, cancellations: [Cancellation]) -> Text {
+  var text = ""
+  for each in cancellations.sorted_by(each => plan.services[each.service].departure) {
+    origin = plan.line.origin(plan.services[each.service].direction)
+    effect = if each.return_working is some(back) {
+      "and its return working {service_text(plan, back)}"
+    } else {
+      "which has no return working, so its train is left at {origin}"
+    }
+
+    text.add("  Cancel {service_text(plan, each.service)}, {effect}.\n")
+  }
+
+  text
+}
+
+fn service_text(plan: Plan, index: Size) -> Text {
+  service = plan.services[index]
+  "{service.name} ({units.minute_text(service.departure)} from {plan.line.origin(service.direction)})"
 }
