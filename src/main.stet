@@ -17,11 +17,14 @@ data Options {
   plan: cli.File,
   groups: List<Group>,  // compare alternating with groups of N, in place of 2, 3 and 4
   show: Group?,  // give the details for groups of N (1 is alternating), in place of the best order
+  cancel: List<Text>,  // leave out this service and its return working
   width: chart.Width = 64,  // draw the line N columns wide
   minutes: chart.Minutes = 2,  // draw N minutes in each row
 }
 
-Options is cli.Cli { plan as "PLAN", groups as "--group N", show as "--show N" }
+Options is cli.Cli {
+  plan as "PLAN", groups as "--group N", show as "--show N", cancel as "--cancel SERVICE"
+}
 
 fn Options.groups_to_compare(self) -> List<Group> {
   var groups: List<Group> = if @groups.is_empty() { [2, 3, 4] } else { @groups }
@@ -32,12 +35,16 @@ fn Options.groups_to_compare(self) -> List<Group> {
   groups
 }
 
-fn study(plan: Plan, options: Options) -> Text {
+data NoSuchService { name: Text }
+
+fn study(take plan: Plan, options: Options) -> Text {
+  unwanted = options.cancel.map(name => plan.find_service(name) else fail NoSuchService { name })
+  canceled = plan.roster.cancel_all(unwanted)
   outcomes =
     parallel.map(options.groups_to_compare(), group => simulation.run(plan, plan.roster, group))
   shown = outcomes.first_where(each => each.group == options.show) else backlog.best(plan, outcomes)
   parts = [
-    report.introduction(plan),
+    report.introduction(plan, canceled),
     report.comparison(plan, outcomes),
     chart.draw(plan, shown, chart.Scale { width: options.width, minutes: options.minutes }),
     report.delay_table(plan, shown),
@@ -61,7 +68,10 @@ fn main() -> u8 {
     return complain(1, "{options.plan.text()}{place}: {mistake.message}")
   }
 
-  output = study(parsed, options)
+  output = study(parsed, options) catch e {
+    return complain(2, "there's no service {e.name} to cancel")
+  }
+
   io.with_stdout(add => add(output)) catch e { return complain(3, "the output is incomplete: {e}") }
   0
 }

@@ -82,6 +82,18 @@ test "a suggestion says where it leaves a train" with scenarios {
   })
 }
 
+test "the planner's own cancellation takes the return working too" with scenarios {
+  with_plan(meeting, () => {
+    expect part_of("plan --cancel U", "Ash")
+      .ends_with("Cancel U (08:00 from Bay), and its return working R (08:12 from Ash).")
+    expect part_of("plan --cancel U", "DELAYS").lines()[2..]
+      == ["D        Ash   08:00:00  08:00:00  08:06:30  08:06:30     0s"]
+    expect part_of("plan --cancel U --cancel D", "HOW").ends_with("No train delays another.")
+    expect run_command("plan --cancel X")
+      == CommandResult { exit_code: 2, stderr: "singletrack: there's no service X to cancel\n" }
+  })
+}
+
 test "a mistake is reported with its own exit code, and no report" with scenarios {
   with_plan("service D down tram 08:00", () => {
     expect run_command("plan")

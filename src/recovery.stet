@@ -8,7 +8,7 @@ import ./plan { Plan }
 import ./roster { Cancellation }
 import ./simulation
 
-// Some cancellations, in the order that they're made, and how the other services then run.
+// Some cancellations, and how the other services then run.
 pub data Proposal { cancellations: List<Cancellation>, outcome: Outcome }
 
 // How many candidates are tried for each cancellation. More would be slower on a long timetable.
@@ -16,7 +16,7 @@ const shortlist_size = 24
 
 pub fn Proposal.canceled_count(self) -> Int { @cancellations.sum(each => each.service_count()) }
 
-fn Proposal.choices(self) -> List<Size> { @cancellations.map(each => each.service) }
+fn Proposal.choices(self) -> List<Size> { @cancellations.flat_map(each => each.services()) }
 
 fn try_canceling(plan: Plan, group: Group, choices: [Size]) -> Proposal {
   var remaining = copy plan.roster
@@ -76,8 +76,9 @@ fn reinstate_one(plan: Plan, proposal: Proposal) -> Proposal? {
   claim if result is some(smaller) { backlog.clears(plan, smaller.outcome) }
 
   choices = proposal.choices()
-  for spared in choices {
-    trial = try_canceling(plan, proposal.outcome.group, choices.filter(each => each != spared))
+  for spared in proposal.cancellations {
+    others = choices.filter(each => not spared.services().has(each))
+    trial = try_canceling(plan, proposal.outcome.group, others)
     if backlog.clears(plan, trial.outcome) { return trial }
   }
 

@@ -31,7 +31,8 @@ test "on any plan, what's left can be run, and nobody is held too long at the en
   proposal = suggest(plan, group)
 
   var remaining = copy plan.roster
-  expect remaining.cancel_all(proposal.choices()) == proposal.cancellations
+  named = proposal.cancellations.map(each => each.service)
+  expect remaining.cancel_all(named) == proposal.cancellations
   rerun = simulation.run(plan, remaining, group)
   expect rerun.runs.size == plan.services.size - proposal.canceled_count()
   audit.check_rules(plan, remaining, rerun)
@@ -45,8 +46,9 @@ test "on any plan, what's left can be run, and nobody is held too long at the en
     }
   }
 
-  for spared in proposal.choices() {
-    fewer = try_canceling(plan, group, proposal.choices().filter(each => each != spared))
+  for spared in proposal.cancellations {
+    others = proposal.cancellations.filter(each => each != spared).map(each => each.service)
+    fewer = try_canceling(plan, group, others)
     expect not backlog.clears(plan, fewer.outcome)
   }
 }

@@ -9,13 +9,18 @@ import ./recovery { Proposal }
 import ./roster { Cancellation }
 import ./units { clock_text, distance_text, span_text }
 
-pub fn introduction(plan: Plan) -> Text {
+pub fn introduction(plan: Plan, canceled: [Cancellation]) -> Text {
   line = plan.line
   from = distance_text(line.start_of(line.shared_from))
   to = distance_text(line.start_of(line.shared_to))
   services = plan.services.size.with_noun("service", "services")
   stations = "{line.first_station} to {line.second_station}"
   "{stations}: {distance_text(line.length())}, with one track from {from} to {to}, and {services}\n"
+    + if canceled.is_empty() {
+      ""
+    } else {
+      "With these changes:\n{cancellation_list(plan, canceled)}"
+    }
 }
 
 pub fn comparison(plan: Plan, outcomes: [Outcome]) -> Text {

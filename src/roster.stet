@@ -30,6 +30,10 @@ pub fn Cancellation.service_count(self) -> Int {
   if @return_working is none { 1 } else { 2 }
 }
 
+pub fn Cancellation.services(self) -> List<Size> {
+  if @return_working is some(back) { [@service, back] } else { [@service] }
+}
+
 fn Diagram.cancel(edit self, index: Size) -> Cancellation {
   require index < @workings.size
 
@@ -52,20 +56,14 @@ fn Diagram.cancel(edit self, index: Size) -> Cancellation {
 
 pub data Roster { diagrams: List<Diagram> }
 
-// Returns none if the service has been canceled already.
-pub fn Roster.cancel(edit self, service: Size) -> Cancellation? {
-  for edit diagram in @diagrams {
-    index = diagram.workings.find_where(working => working.service == service) else continue
-    return diagram.cancel(index)
-  }
-
-  none
-}
-
+// Works through each train's day from its start, so the order of `services` doesn't matter, and
+// naming a return working along with its service cancels nothing more.
 pub fn Roster.cancel_all(edit self, services: [Size]) -> List<Cancellation> {
   var cancellations = List<Cancellation>()
-  for service in services {
-    if @cancel(service) is some(cancellation) { cancellations.push(cancellation) }
+  for edit diagram in @diagrams {
+    while diagram.workings.find_where(working => services.has(working.service)) is some(index) {
+      cancellations.push(diagram.cancel(index))
+    }
   }
 
   cancellations

@@ -12,20 +12,20 @@ fn Roster.running(self) -> List<Size> { @diagrams[0].workings.map(working => wor
 
 test "a cancellation takes the return working, and the train carries on afterward" {
   var roster = shuttle()
-  expect roster.cancel(1) == Cancellation { service: 1, return_working: 2 }
+  expect roster.cancel_all([1]) == [Cancellation { service: 1, return_working: 2 }]
   expect roster.running() == [0, 3, 4]
-  expect roster.cancel(0) == Cancellation { service: 0, return_working: 3 }
+  expect roster.cancel_all([0]) == [Cancellation { service: 0, return_working: 3 }]
   expect roster.running() == [4]
 }
 
 test "a train's last service is canceled alone" {
   var roster = shuttle()
-  expect roster.cancel(4) == Cancellation { service: 4, return_working: none }
+  expect roster.cancel_all([4]) == [Cancellation { service: 4, return_working: none }]
   expect roster.running() == [0, 1, 2, 3]
 }
 
 test "naming a service and its return working cancels just those two" {
   var roster = shuttle()
-  expect roster.cancel_all([0, 1, 0]).size == 1
+  expect roster.cancel_all(each([0, 1, 0], [1, 0, 1])).size == 1
   expect roster.running() == [2, 3, 4]
 }
