@@ -125,5 +125,6 @@ fn cancellation_list(plan: Plan, cancellations: [Cancellation]) -> Text {
 
 fn service_text(plan: Plan, index: Size) -> Text {
   service = plan.services[index]
-  "{service.name} ({units.minute_text(service.departure)} from {plan.line.origin(service.direction)})"
+  origin = plan.line.origin(service.direction)
+  "{service.name} ({units.minute_text(service.departure)} from {origin})"
 }

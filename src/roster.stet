@@ -40,7 +40,8 @@ fn Diagram.cancel(edit self, index: Size) -> Cancellation {
   // The service goes, its return working goes with it, and the rest are kept.
   claim result.service == (old @workings)[index].service
   claim result.return_working == (old @workings).get(index + 1)?.service
-  claim @workings == (old @workings)[..index] + (old @workings)[index + result.service_count()..]
+  claim @workings
+    == (old @workings)[..index] + (old @workings)[min(index + 2, old @workings.size)..]
 
   // A canceled round trip leaves the train to end the day where it would have.
   claim if result.return_working is not none { @next_direction() == (old self).next_direction() }
