@@ -6,7 +6,8 @@
   trains ahead. Those trains may still have to run through it. Asking for empty track all the way
   would forbid a group from following each other through.
 - **When has a backlog failed to clear?** Taken as: a train that other trains have made more than
-  `tolerance` late arrives after `clear-by`. The plan can set both.
+  `tolerance` late arrives after `clear-by`. The plan can set both. So long delays earlier in the
+  day lead to no cancellations if they're over by then.
 - **How far does a cancellation reach?** Taken as one round trip: the service and its return
   working. The train stays where it is and takes up its next service from there.
 - **Does alternating wait for a train that isn't there?** Taken as no. An order only decides between
@@ -23,3 +24,22 @@
 7. The suggested cancellations do clear the backlog.
 
 ## Other rules
+- Every train starts from rest at one station and stops at the other, with no calls between. The
+  stations have a platform for every train, and a train has arrived when all of it is in.
+- A train leaves when it's ready, even ahead of a late one that's booked before it. Ties go to the
+  service that's written first, and the very first tie for the shared track goes to the down train.
+- A train asks for a section at the last moment that saves it from braking. It counts as waiting for
+  the shared track once it has been given the section before it.
+- A group is counted from the last change of direction, including trains that nobody waited for.
+- A speed limit holds until the tail has left it, and a gradient is averaged over the train. Rolling
+  and air resistance aren't modeled separately.
+- A plan is refused if a train couldn't start or stop on one of its gradients, or is too long ever
+  to stand clear beyond the shared track.
+- A return working runs the other way, departs later and uses the same kind of train.
+- A train's last service may be canceled alone. The report then says where the train is left.
+- Delay is measured on arrival. Slack in the booked running time shows as a negative cause, but an
+  early train doesn't reduce the total delay, and a canceled one doesn't add to it.
+- Time lost in getting back to speed is charged to whatever made the train brake.
+- The best order is one whose backlog clears, then the one with the least total delay, and then the
+  one with the smaller groups. Cancellations are suggested only for the order that's shown.
+- A backlog that won't clear is an answer and not an error, so the exit code is 0.
