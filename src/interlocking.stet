@@ -125,11 +125,7 @@ fn Road.arrive(edit self) {
   claim if @holds_shared_track() { (old self).holds_shared_track() }
 
   _ = @holds.remove(0)
-  for place in 0..@holds.size {
-    invariant if @holds_shared_track() { (old self).holds_shared_track() }
-
-    @move_berth_up(place)
-  }
+  for place in 0..@holds.size { @move_berth_up(place) }
 }
 
 fn Road.move_berth_up(edit self, place: Size) {

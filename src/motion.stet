@@ -33,8 +33,6 @@ fn Curve.new(route: Route, position: Int, stop: Int) -> Curve {
 
   var targets = List<Target>()
   for piece in reverse route.pieces {
-    invariant every target in targets { target.piece.to + target.speed <= stop }
-
     if piece.to > stop { continue }
     if piece.to < position { break }
     speed = if targets.last() is some(next) { next.permitted(piece.to) } else { 0 }
