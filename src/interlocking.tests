@@ -57,3 +57,16 @@ test "a train that's longer than a section takes two for its berth" {
   expect line.send(:down, 0, meters, 5) is none
   expect line.send(:down, 1, 100, 3) == if meters == 300 { none } else { :no_room(0) }
 }
+
+test "when a train arrives, every berth behind it moves up" {
+  var line = Interlocking(level_line([300; 9], 3, 6))
+  direction = each(Direction.all)
+  for service in 0..3 {
+    expect line.send(direction, service, 100, 9 - service) is none
+  }
+
+  expect line.send(direction, 3, 100, 4) == :no_room(2)
+  line.arrive(direction)
+  expect line.advance(direction, 2) is none
+  expect line.road(direction).holds.filter_map(hold => hold.berth?.front) == [9, 8, 7]
+}

@@ -35,6 +35,39 @@ test "an opposing train waits for the tail to clear, and then for the changeover
   expect (runs[1].delay - (150 + 45 + 20)).abs() <= 1
 }
 
+test "the changeover is kept in both directions" {
+  (first, second) = each(("down", "up"), ("up", "down"))
+  runs = runs_of("service A {first} railcar 08:00\nservice B {second} railcar 08:01")
+  expect runs[1].admitted == 8 * 3600 + 270 + 30
+  expect runs[1].ledger.charges.last() == Charge { cause: :changeover(0), seconds: 30 }
+}
+
+// After A, it's U's turn. B asks for the shared track 100 s after it leaves, and U is given the
+// section before it 50 s after it leaves.
+test "a train gives way to one that's waiting, and not to one that's still on its way" {
+  (departure, is_waiting) = each(("08:00:45", true), ("08:00:55", false))
+  runs = runs_of("""
+    service A down railcar 07:00
+    service B down railcar 08:00
+    service U up railcar {departure}
+    """)
+
+  (first, second) = if is_waiting { (2, 1) } else { (1, 2) }
+  expect runs.map(each => each.service) == [0, first, second]
+  expect runs[1].delay == 0
+  expect runs[2].causes() == [:opposing(first), :changeover(first)]
+}
+
+test "a wait for a group is blamed on the train that will be last off the shared track" {
+  timetable = """
+    service A down railcar 08:00
+    service B down railcar 08:02
+    service U up railcar 08:02:10
+    """
+
+  expect runs_of(timetable, group: 2)[2].causes() == [:opposing(1), :changeover(1)]
+}
+
 test "a return working waits for its train to come in and turn around" {
   runs = runs_of("service D down railcar 08:00 late=10min returns=U\nservice U up railcar 08:15")
   expect runs[1].departed == runs[0].arrived() + 300
