@@ -57,15 +57,108 @@ fn Diagram.cancel(edit self, index: Size) -> Cancellation {
 
 pub data Roster { diagrams: List<Diagram> }
 
-// Works through each train's day from its start, so the order of `services` doesn't matter, and
+// Works through each train's day from its start, so the order of `named` doesn't matter, and
 // naming a return working along with its service cancels nothing more.
-pub fn Roster.cancel_all(edit self, services: [Size]) -> List<Cancellation> {
-  var cancellations = List<Cancellation>()
-  for edit diagram in @diagrams {
-    while diagram.workings.find_where(working => services.has(working.service)) is some(index) {
-      cancellations.push(diagram.cancel(index))
+pub fn Roster.cancel_all(edit self, named: [Size]) -> List<Cancellation> {
+  // Each train loses the named services and their return workings, and the result lists those.
+  claim @diagrams.size == old @diagrams.size
+  claim every train, diagram in @diagrams { diagram.is_left_of((old @diagrams)[train], named) }
+  claim result == (old @diagrams).flat_map(diagram => canceled(diagram.workings, named))
+
+  // No named service still runs.
+  claim every diagram in @diagrams {
+    every working in diagram.workings { not named.has(working.service) }
+  }
+
+  // A service stays unless it's named, or it's the return working of one that is.
+  claim every train, before in old @diagrams {
+    every index, working in before.workings {
+      is_at_risk(before.workings, index, named) or @diagrams[train].workings.has(working)
     }
   }
 
+  // No service goes without being listed, and none is listed without going.
+  claim every service: Size {
+    times_worked(@diagrams, service) + times_listed(result, service)
+      == times_worked(old @diagrams, service)
+  }
+
+  var cancellations = List<Cancellation>()
+  for edit diagram in @diagrams { cancellations.append(diagram.cancel_all(named)) }
   cancellations
+}
+
+fn Diagram.cancel_all(edit self, named: [Size]) -> List<Cancellation> {
+  claim @is_left_of(old self, named)
+  claim result == canceled(old @workings, named)
+  claim every working in @workings { not named.has(working.service) }
+  claim every service: Size {
+    @times_worked(service) + times_listed(result, service) == (old self).times_worked(service)
+  }
+
+  var cancellations = List<Cancellation>()
+  while @workings.find_where(working => named.has(working.service)) is some(index) {
+    invariant @outward == old @outward
+    invariant kept(@workings, named) == kept(old @workings, named)
+    invariant cancellations + canceled(@workings, named) == canceled(old @workings, named)
+    invariant every service: Size {
+      @times_worked(service) + times_listed(cancellations, service)
+        == (old self).times_worked(service)
+    }
+
+    proof unnamed_start_is_kept(@workings, index, named)
+    cancellations.push(@cancel(index))
+    proof unnamed_start_is_kept(@workings, index, named)
+  }
+
+  proof unnamed_start_is_kept(@workings, @workings.size, named)
+  cancellations
+}
+
+spec fn Diagram.is_left_of(self, before: Diagram, named: [Size]) -> Bool {
+  @outward == before.outward and @workings == kept(before.workings, named)
+}
+
+// What's left of a train's day, if each named service takes the one after it.
+spec fn kept(day: [Working], named: [Size]) -> [Working] {
+  claim every index, working in day { is_at_risk(day, index, named) or result.has(working) }
+
+  first = day.first() else return []
+  if not named.has(first.service) { return [first] + kept(day[1..], named) }
+  kept(day[min(2, day.size)..], named)
+}
+
+spec fn canceled(day: [Working], named: [Size]) -> [Cancellation] {
+  first = day.first() else return []
+  if not named.has(first.service) { return canceled(day[1..], named) }
+  [Cancellation { service: first.service, return_working: day.get(1)?.service }]
+    + canceled(day[min(2, day.size)..], named)
+}
+
+spec fn is_at_risk(day: [Working], index: Int, named: [Size]) -> Bool {
+  require 0 <= index < day.size
+
+  named.has(day[index].service) or (index > 0 and named.has(day[index - 1].service))
+}
+
+spec fn Diagram.times_worked(self, service: Size) -> Int {
+  @workings.count(working => working.service == service)
+}
+
+spec fn times_worked(diagrams: [Diagram], service: Size) -> Int {
+  diagrams.sum(diagram => diagram.times_worked(service))
+}
+
+spec fn times_listed(cancellations: [Cancellation], service: Size) -> Int {
+  cancellations.count(each => each.service == service)
+    + cancellations.count(each => each.return_working == service)
+}
+
+proof fn unnamed_start_is_kept(day: [Working], count: Int, named: [Size]) {
+  require 0 <= count <= day.size
+  require every index in 0..count { not named.has(day[index].service) }
+  claim kept(day, named) == day[..count] + kept(day[count..], named)
+  claim canceled(day, named) == canceled(day[count..], named)
+
+  if count > 0 { unnamed_start_is_kept(day[1..], count - 1, named) }
 }

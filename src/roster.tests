@@ -29,3 +29,16 @@ test "naming a service and its return working cancels just those two" {
   expect roster.cancel_all(each([0, 1, 0], [1, 0, 1])).size == 1
   expect roster.running() == [2, 3, 4]
 }
+
+fn services_in(mask: Int) -> List<Size> {
+  shuttle().running().filter(service => (mask >> service) % 2 == 1)
+}
+
+// Suggestions are worked out after the planner's own cancellations, and then tried along with them.
+test "naming all that two rounds of cancellations listed leaves the same services" {
+  var in_turn = shuttle(), at_once = shuttle()
+  own = in_turn.cancel_all(services_in(each(0..32)))
+  suggested = in_turn.cancel_all(services_in(each(0..32)))
+  _ = at_once.cancel_all((own + suggested).flat_map(listed => listed.services()))
+  expect at_once.running() == in_turn.running()
+}
