@@ -92,14 +92,49 @@ fn Road.refusal(self, place: Size, opposing: Size?) -> Refusal? {
 fn Road.depart(edit self, service: Size, length: Length) -> Bool {
   claim @holds_shared_track() == (old self).holds_shared_track()
 
+  // A train is only kept at its origin if another has the first section.
+  claim result == every hold in old @holds { hold.rear > 0 }
+  claim @holds
+    == if result { old @holds + [Hold { service, length, rear: 0, front: 1 }] } else { old @holds }
+
   if @holds.last() is some(last) and last.rear == 0 { return false }
   @holds.push(Hold { service, length, rear: 0, front: 1 })
   true
 }
 
+spec fn Road.is_safe_to_advance(self, place: Size, opposing: Size?) -> Bool {
+  require place < @holds.size
+
+  hold = @holds[place]
+  is_free = every other in @holds { not (other.rear <= hold.front < other.front) }
+  has_room = every ahead in @holds[..place] {
+    ahead.berth is some(berth)
+      and @signals.positions[berth.rear] - @signals.positions[@signals.exit] >= hold.length
+  }
+
+  is_free and (hold.front != @signals.entry or (opposing is none and has_room))
+}
+
 fn Road.advance(edit self, place: Size, opposing: Size?) -> Refusal? {
   require place < @holds.size and @holds[place].front < @signals.last()
   claim if opposing is not none and @holds_shared_track() { (old self).holds_shared_track() }
+
+  // A train is only refused if a safety rule forbids the move.
+  claim (result is none) == (old self).is_safe_to_advance(place, opposing)
+
+  // It gains just the next section, or nothing changes.
+  spec before = (old @holds)[place]
+  claim if result is none {
+    @holds == (old @holds).with_item_at(place, Hold {
+      ..before,
+      front: before.front + 1,
+      berth: @holds[place].berth,
+    })
+  } else {
+    @holds == old @holds
+  }
+
+  claim if before.front == @signals.entry { @has_farthest_berth(place) }
 
   if @refusal(place, opposing) is some(refusal) { return refusal }
   var hold = @holds[place]
@@ -113,7 +148,18 @@ fn Road.advance(edit self, place: Size, opposing: Size?) -> Refusal? {
 }
 
 fn Road.release(edit self, place: Size, tail: Int) {
+  require place < @holds.size
   claim if @holds_shared_track() { (old self).holds_shared_track() }
+
+  // Only this train's rear moves.
+  spec before = (old @holds)[place]
+  claim @holds == (old @holds).with_item_at(place, Hold { ..before, rear: @holds[place].rear })
+
+  // The section under the tail is kept.
+  claim @holds[place].rear == before.rear or @signals.positions[@holds[place].rear] <= tail
+
+  // No section behind the tail is kept, unless it's the train's only one.
+  claim @holds[place].rear + 1 == before.front or tail < @signals.positions[@holds[place].rear + 1]
 
   hold = @holds[place]
   var rear = hold.rear
@@ -121,15 +167,38 @@ fn Road.release(edit self, place: Size, tail: Int) {
   @holds[place].rear = rear
 }
 
+spec fn Road.has_farthest_berth(self, place: Size) -> Bool {
+  require place < @holds.size
+
+  berth = @holds[place].berth else return true
+  if place == 0 { return berth.front == @signals.last() }
+  @holds[place - 1].berth is some(ahead) and berth.front == ahead.rear
+}
+
 fn Road.arrive(edit self) {
   claim if @holds_shared_track() { (old self).holds_shared_track() }
 
+  // The other trains keep their sections, and every berth moves up as far as it can.
+  claim @holds.size == old @holds.size - 1
+  claim every place, hold in @holds {
+    hold == Hold { ..(old @holds)[place + 1], berth: hold.berth }
+  }
+
+  claim every place in 0..@holds.size { @has_farthest_berth(place) }
+
   _ = @holds.remove(0)
-  for place in 0..@holds.size { @move_berth_up(place) }
+  for place in 0..@holds.size {
+    invariant every ahead in 0..place { @has_farthest_berth(ahead) }
+
+    @move_berth_up(place)
+  }
 }
 
 fn Road.move_berth_up(edit self, place: Size) {
+  require place < @holds.size
   claim if @holds_shared_track() { (old self).holds_shared_track() }
+  claim @holds
+    == (old @holds).with_item_at(place, Hold { ..(old @holds)[place], berth: @holds[place].berth })
 
   if @holds[place].berth is none { return }
   @holds[place].berth = @free_berth(place) else panic("a train has lost its berth")
