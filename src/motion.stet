@@ -64,6 +64,9 @@ pub type Motion {
   // A train never passes its red signal.
   claim @position <= @signaled.stop
 
+// Where the train has been told to stop.
+pub spec fn Motion.stop(self) -> Int { @signaled.stop }
+
 // A train at rest at its origin, which may run as far as `stop`.
 pub fn Motion.new(route: Route, stop: Int) -> Motion {
   require stop >= 0

@@ -61,7 +61,34 @@ pub data Signals { positions: List<Int>, entry: Size, exit: Size }
 
 pub fn Signals.last(self) -> Size { @positions.size - 1 }
 
+// How far a train has come from its origin when it's at the boundary that has this many sections
+// between it and the first station.
+pub spec fn Line.distance_to(self, direction: Direction, boundary: Int) -> Int {
+  require 0 <= boundary <= @sections.size
+
+  passed = if direction is :down { @sections[..boundary] } else { @sections[boundary..] }
+  passed.sum(section => Int(section.length))
+}
+
+// There's a signal at each boundary, and `entry` and `exit` are at the ends of the shared track.
+pub spec fn Line.has_signals(self, direction: Direction, signals: Signals) -> Bool {
+  count = @sections.size
+  ends = if direction is :down {
+    (signals.entry, signals.exit)
+  } else {
+    (count - signals.exit, count - signals.entry)
+  }
+
+  ends == (@shared_from, @shared_to)
+    and signals.positions.size == count + 1
+    and every signal, position in signals.positions {
+      position == @distance_to(direction, if direction is :down { signal } else { count - signal })
+    }
+}
+
 pub fn Line.signals(self, direction: Direction) -> Signals {
+  claim @has_signals(direction, result)
+
   count = @sections.size
   positions = List.filled_by(count + 1, section => @facing(direction, @start_of(section)))
   match direction {

@@ -1,11 +1,13 @@
 // Runs a timetable under one passing order. In each second, trains ask for the sections that they
 // need, and then they all move.
+part safety
+
 import ./delays { Cause, Ledger }
-import ./interlocking { Interlocking, Refusal }
+import ./interlocking { Hold, Interlocking, Refusal, Road }
 import ./outcome { Outcome, Run }
 import ./passing { Group, Turns }
 import ./plan { Plan }
-import ./railway { Direction }
+import ./railway { Direction, Line, Signals }
 import ./roster { Roster }
 import ./train { Train }
 
@@ -32,6 +34,14 @@ type Simulation {
   runs: List<Run> = [],
   now: Int = 0,
 }
+  // The interlocking's signals are the line's, and every train is inside the sections that it
+  // holds. safety.stet derives the safety rules from these.
+  claim every direction: Direction {
+    @plan.line.has_signals(direction, @interlocking.road(direction).signals)
+  }
+  claim every direction: Direction {
+    protects(@interlocking.road(direction), @sides[Int(direction)].running)
+  }
 
 pub fn run(plan: Plan, roster: Roster, group: Group) -> Outcome {
   var simulation = Simulation {

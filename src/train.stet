@@ -7,10 +7,10 @@ import ./outcome { Run }
 import ./plan { Journey, Service }
 
 pub type Train {
-  service: Size,
-  journey: Frozen<Journey>,
+  pub readonly service: Size,
+  pub readonly journey: Frozen<Journey>,
   departed: Int,
-  motion: Motion,
+  pub readonly motion: Motion,
   ledger: Ledger,
   positions: List<Int> = [],
   clear_seconds: Size = 0,   // how long a clear run takes to get this far
@@ -49,6 +49,9 @@ pub fn Train.tail(self) -> Int { @motion.position - @journey.route.stock.length 
 pub fn Train.has_arrived(self) -> Bool { @motion.position == @journey.route.finish }
 
 pub fn Train.step(edit self) {
+  // The position that's recorded is the one that the safety rules are about.
+  claim @positions == old @positions + [@motion.position]
+
   @motion.step(@journey.route.stock)
   @positions.push(@motion.position)
 
