@@ -39,6 +39,10 @@
 - A train's last service may be canceled alone. The report then says where the train is left.
 - Delay is measured on arrival. Slack in the booked running time shows as a negative cause, but an
   early train doesn't reduce the total delay, and a canceled one doesn't add to it.
+- A wait at a signal is charged to the first of these that applies: the opposing train that will be
+  last off the shared track, the train in the next section, the train with the last berth, the
+  opposing train whose turn it is, and the changeover. A wait for the first section is all charged
+  to the train that left just before.
 - Time lost in getting back to speed is charged to whatever made the train brake.
 - The best order is one whose backlog clears, then the one with the least total delay, and then the
   one with the smaller groups. Cancellations are suggested only for the order that's shown.

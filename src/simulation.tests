@@ -1,5 +1,6 @@
 import ./audit
 import ./delays { Charge }
+import ./model
 import ./random_plans
 import ./samples { plan_with }
 
@@ -113,3 +114,18 @@ fn audit_random_plan(seed: u32) {
 test "any plan is run to the end within the rules" (seed: u32) { audit_random_plan(seed) }
 
 test "a second that rounding wins back isn't credited to another train" { audit_random_plan(784) }
+
+test "trains move and are blamed just as a plain signaler would have them" (seed: u32) {
+  set_time_limit(120s)
+  plan = Plan.parse(random_plans.plan_text(seed))
+  group = 1 + Int(seed) % 3
+  expected = model.runs(plan, plan.roster, group)
+  actual = run(plan, plan.roster, group).runs
+  expect actual.map(each => each.summary()) == expected.map(each => each.summary())
+  expect actual == expected
+}
+
+// All but the positions, which would bury a difference.
+fn Run.summary(self) -> Text {
+  "{(@service, @departed, @admitted, @delay, @ledger.charges)}"
+}
