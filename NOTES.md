@@ -32,13 +32,15 @@
   the shared track once it has been given the section before it.
 - A group is counted from the last change of direction, including trains that nobody waited for.
 - A speed limit holds until the tail has left it, and a gradient is averaged over the train. Rolling
-  and air resistance aren't modeled separately.
+  and air resistance aren't modeled separately. While the gradient under a train is changing, its
+  driver brakes for the worst of it.
 - A plan is refused if a train couldn't start or stop on one of its gradients, or is too long ever
   to stand clear beyond the shared track.
 - A return working runs the other way, departs later and uses the same kind of train.
 - A train's last service may be canceled alone. The report then says where the train is left.
-- Delay is measured on arrival. Slack in the booked running time shows as a negative cause, but an
-  early train doesn't reduce the total delay, and a canceled one doesn't add to it.
+- Delay is measured on arrival. Slack in the booked running time is the only negative cause, and
+  includes any second that's gained by rounding. An early train doesn't reduce the total delay, and
+  a canceled one doesn't add to it.
 - A wait at a signal is charged to the first of these that applies: the opposing train that will be
   last off the shared track, the train in the next section, the train with the last berth, the
   opposing train whose turn it is, and the changeover. A wait for the first section is all charged

@@ -1,5 +1,6 @@
 // Checks an outcome against the rules, from where the trains were each second. It shares no logic
 // with the interlocking, the routes or the motion.
+import ./delays { Cause }
 import ./outcome { Outcome, Run }
 import ./plan { Plan }
 import ./railway { Direction, Line, Stock }
@@ -137,12 +138,26 @@ fn gravity_on(line: Line, train: Trace, time: Int) -> F64 {
 
 fn check_causes(plan: Plan, earlier: [Run], run: Run) {
   charges = run.ledger.charges
-  expect charges.sum(charge => charge.seconds) == run.arrived() - plan.services[run.service].arrival
+  booked = plan.services[run.service]
+  expect charges.sum(charge => charge.seconds) == run.arrived() - booked.arrival
+
+  // The program charges whatever is left over to the schedule, which could hide a missing cause.
+  // By rounding, a train that was barely checked can beat a clear run, and that counts as slack.
+  clear = booked.journey.clear_run.size
+  limited = max(clear - booked.journey.normal_seconds, 0)
+  allowed = booked.arrival - booked.departure
+  expect charged_to(run, :schedule) == min(clear, run.positions.size) - limited - allowed
+  expect charged_to(run, :speed_limits) == limited
+  expect charged_to(run, :late_start) == booked.late_start
   for charge in charges {
+    expect charge.seconds > 0 or charge.cause is :schedule
     culprit = charge.cause.culprit() else continue
-    expect charge.seconds > 0
     expect earlier.any(other => other.service == culprit)
   }
+}
+
+fn charged_to(run: Run, cause: Cause) -> Int {
+  run.ledger.charges.filter(charge => charge.cause == cause).sum(charge => charge.seconds)
 }
 
 fn check_workings(plan: Plan, roster: Roster, outcome: Outcome) {

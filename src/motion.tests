@@ -12,6 +12,15 @@ test "a limit costs the textbook time" {
   expect (run_time(line) - run_time(short_line()) - 35).abs() <= 1
 }
 
+// The railcar can barely stop on this descent, and this limit once saved it 150 s. The limit cuts
+// three more pieces, each of which can round by a second.
+test "a limit that a train never reaches doesn't change its time" {
+  gradients: List<Gradient> = [Gradient { from: 3_000_000, to: 3_900_000, grade: -49_000 }]
+  limits: List<Limit> = [Limit { from: 3_800_000, to: 3_850_000, speed: 25_000 }]
+  descent = Line { ..short_line(), gradients }
+  expect (run_time(Line { ..descent, limits }) - run_time(descent)).abs() <= 3
+}
+
 fn long_hill(grade: Int) -> Line {
   gradients: List<Gradient> = [Gradient { from: 0, to: 30_000_000, grade }]
   Line { ..level_line([10_000, 10_000, 10_000], 1, 2), gradients }

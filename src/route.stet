@@ -36,23 +36,23 @@ pub fn Route.new(line: Line, stock: Stock, direction: Direction) -> Route {
   zones = speed_zones(line, direction)
   slopes = slopes_of(line, direction)
   finish = line.length() + stock.length
-
-  // Something changes whenever the front or the tail meets the edge of a zone or a slope.
-  var edges = List<Int>()
-  for zone in zones { edges.extend([zone.from, zone.to]) }
-  for slope in slopes { edges.extend([slope.from, slope.to]) }
-  var cuts = (edges + edges.map(edge => edge + stock.length)).sorted()
-  cuts.dedup()
+  cuts = cuts_of(zones, slopes, stock.length)
+  normal_cuts = cuts_of(speed_zones(Line { ..line, limits: [] }, direction), slopes, stock.length)
 
   var pieces = List<Piece>()
   for index in 1..cuts.size {
     (from, to) = (cuts[index - 1], cuts[index])
     first_drag = drag_at(slopes, from, stock.length)
     last_drag = drag_at(slopes, to, stock.length)
-    place = line.facing(direction, min(to, line.length()))
-    if last_drag >= stock.acceleration { fail TooSteep.to_start(place) }
-    braking =
-      Braking.of(stock.braking + min(first_drag, last_drag)) else fail TooSteep.to_stop(place)
+    if last_drag >= stock.acceleration { fail TooSteep.to_start(place_of(line, direction, to)) }
+
+    // The driver allows for the worst gradient of the piece that there'd be without the works. If a
+    // temporary limit's ends counted too, it would let the train brake later and so gain time.
+    next = normal_cuts.partition_point(cut => cut < to)
+    (start, end) = (normal_cuts[next - 1], normal_cuts[next])
+    worst_drag = min(drag_at(slopes, start, stock.length), drag_at(slopes, end, stock.length))
+    braking = Braking.of(stock.braking + worst_drag)
+      else fail TooSteep.to_stop(place_of(line, direction, end))
 
     var limit = stock.top_speed
     for zone in zones {
@@ -63,6 +63,21 @@ pub fn Route.new(line: Line, stock: Stock, direction: Direction) -> Route {
   }
 
   Route { stock, pieces, finish }
+}
+
+// Something changes whenever the front or the tail meets the edge of a zone or a slope.
+fn cuts_of(zones: [Zone], slopes: [Slope], length: Int) -> List<Int> {
+  var edges = List<Int>()
+  for zone in zones { edges.extend([zone.from, zone.to]) }
+  for slope in slopes { edges.extend([slope.from, slope.to]) }
+  var cuts = (edges + edges.map(edge => edge + length)).sorted()
+  cuts.dedup()
+  cuts
+}
+
+// The distance of a train's front from the first station, or of the station that it has run into.
+fn place_of(line: Line, direction: Direction, position: Int) -> Int {
+  line.facing(direction, min(position, line.length()))
 }
 
 fn facing_range(line: Line, direction: Direction, from: Int, to: Int) -> (Int, Int) {

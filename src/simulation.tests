@@ -80,6 +80,20 @@ test "a train that's ready goes ahead of one that's late" {
   expect runs.map(each => each.delay) == [0, 1200]
 }
 
+// D arrives at 08:06:30, so its train has turned around at 08:11:30.
+test "a turnaround is kept to the second" {
+  (departure, delay) = each(("08:11:29", 1), ("08:11:30", 0))
+  runs = runs_of("service D down railcar 08:00 returns=U\nservice U up railcar {departure}")
+  expect runs[1].delay == delay
+}
+
+test "a tie at the origin goes to the service that's written first" {
+  returning = "service A up railcar 07:00 returns=R\nservice R down railcar 08:00"
+  starting = "service S down railcar 08:00"
+  runs = runs_of(each("{returning}\n{starting}", "{starting}\n{returning}"))
+  expect runs[1].service < runs[2].service
+}
+
 fn queues(downs: Int, ups: Int) -> Text {
   List
     .filled_by(
@@ -114,6 +128,10 @@ fn audit_random_plan(seed: u32) {
 test "any plan is run to the end within the rules" (seed: u32) { audit_random_plan(seed) }
 
 test "a second that rounding wins back isn't credited to another train" { audit_random_plan(784) }
+
+test "a second that rounding wins counts as slack" {
+  audit_random_plan(each(14_851, 4_175_304_220))
+}
 
 test "trains move and are blamed just as a plain signaler would have them" (seed: u32) {
   set_time_limit(120s)

@@ -71,7 +71,8 @@ pub fn Train.into_run(take self, booked: Service) -> Run {
   var ledger = take @ledger
   for spell in @losses.chunks_by(cause => cause) { ledger.charge(spell[0], spell.size) }
 
-  limited = booked.journey.clear_run.size - booked.journey.normal_seconds
+  // Moving in whole seconds can make a run with the limits a little quicker. That counts as slack.
+  limited = max(booked.journey.clear_run.size - booked.journey.normal_seconds, 0)
   unhindered = @positions.size - @losses.size - limited
   ledger.charge(:speed_limits, limited)
   ledger.charge(:schedule, unhindered - (booked.arrival - booked.departure))
