@@ -59,3 +59,40 @@ fn diagram_lines(edit rng: Rng, diagram: Int) -> List<Text> {
 
   lines
 }
+
+// A short line whose values are at the ends of their ranges, with gradients that its train can only
+// just start and stop on.
+pub fn extreme_plan_text(seed: u32) -> Text {
+  var rng = random.new(seed), lines: List<Text> = ["from Ash", "to Bay"], lengths = [0, 0, 0]
+  for part, track in ["", "shared", ""] {
+    for _ in 0..=rng.below(3) {
+      meters = pick(edit rng, [1, 1, 2, 30, 300])
+      speed = if meters < 300 { pick(edit rng, [1, 20, 1080]) } else { 1080 }
+      lengths[part] += meters
+      lines.push("section S{lines.size} {meters}m {speed}km/h {track}")
+    }
+  }
+
+  longest = min(lengths[0], lengths[2])
+  length = pick(edit rng, [1, 1 + rng.below(longest), longest])
+  accel = pick(edit rng, [10, 200, 981, 5000])
+  brake = pick(edit rng, [10, 200, 981, 5000])
+  rates = "accel={F64(accel) / 1000.0}m/s2 brake={F64(brake) / 1000.0}m/s2"
+  power = ["", "power=0.25kW/t", "power=1000kW/t"][rng.below(3)]
+  for kind, speed in [10, 1080] {
+    lines.push("train K{kind} length={length}m speed={speed}km/h {rates} {power}")
+  }
+
+  steepest = min((min(accel, brake) - 1) * 1_000_000 / 9807, 100_000)
+  var at = 0
+  while at < lengths.sum() {
+    to = min(at + pick(edit rng, [1, 10, 200]), lengths.sum())
+    lines.push("gradient {at}m {to}m {F64(pick(edit rng, [-steepest, 0, steepest])) / 10_000.0}%")
+    at = to
+  }
+
+  from = rng.below(lengths.sum())
+  lines.push("limit {from}m {from + 1}m {pick(edit rng, [1, 1080])}km/h")
+  for diagram in 0..=rng.below(3) { lines.append(diagram_lines(edit rng, diagram)) }
+  lines.join("\n")
+}

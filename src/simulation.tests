@@ -136,11 +136,21 @@ test "a second that rounding wins counts as slack" {
 test "trains move and are blamed just as a plain signaler would have them" (seed: u32) {
   set_time_limit(120s)
   plan = Plan.parse(random_plans.plan_text(seed))
-  group = 1 + Int(seed) % 3
-  expected = model.runs(plan, plan.roster, group)
-  actual = run(plan, plan.roster, group).runs
-  expect actual.map(each => each.summary()) == expected.map(each => each.summary())
-  expect actual == expected
+  compare_with_model(plan, run(plan, plan.roster, 1 + Int(seed) % 3))
+}
+
+test "a plan at the ends of the ranges is run by the same rules" (seed: u32) {
+  set_time_limit(120s)
+  plan = Plan.parse(random_plans.extreme_plan_text(seed))
+  actual = run(plan, plan.roster, 1 + Int(seed) % 3)
+  audit.check_rules(plan, plan.roster, actual)
+  compare_with_model(plan, actual)
+}
+
+fn compare_with_model(plan: Plan, actual: Outcome) {
+  expected = model.runs(plan, plan.roster, actual.group)
+  expect actual.runs.map(each => each.summary()) == expected.map(each => each.summary())
+  expect actual.runs == expected
 }
 
 // All but the positions, which would bury a difference.
