@@ -1,5 +1,6 @@
 // Whether the backlog clears. It's made of the trains that other trains have made too late, since
 // no passing order or cancellation can help with a late start or a speed limit.
+import ./delays { lost_to_others }
 import ./outcome { Outcome, Run }
 import ./plan { Plan }
 
@@ -11,6 +12,13 @@ pub fn is_overdue(plan: Plan, run: Run) -> Bool {
 }
 
 pub fn clears(plan: Plan, outcome: Outcome) -> Bool {
+  // It clears just if no train that others have made too late arrives after the deadline.
+  claim result == every run in outcome.runs {
+    run.departed + run.positions.size <= plan.clear_by
+      or run.delay <= plan.tolerance
+      or lost_to_others(run.ledger.charges) <= plan.tolerance
+  }
+
   not outcome.runs.any(run => is_overdue(plan, run))
 }
 

@@ -42,6 +42,8 @@ pub fn Ledger.total(self) -> Int { @charges.sum(charge => charge.seconds) }
 
 // The time that was lost to each other service.
 pub fn Ledger.by_culprit(self) -> Map<Size, Int> {
+  claim result.values().sum() == lost_to_others(@charges)
+
   var totals = Map<Size, Int>()
   for charge in @charges {
     if charge.cause.culprit() is some(other) { totals.get_or_insert(other, 0) += charge.seconds }
@@ -51,7 +53,20 @@ pub fn Ledger.by_culprit(self) -> Map<Size, Int> {
 }
 
 // The time that was lost to all other services.
-pub fn Ledger.knock_on(self) -> Int { @by_culprit().values().sum() }
+pub fn Ledger.knock_on(self) -> Int {
+  claim result == lost_to_others(@charges)
+
+  @by_culprit().values().sum()
+}
+
+// Every second counts, unless the train would have lost it with the line to itself.
+pub spec fn lost_to_others(charges: [Charge]) -> Int {
+  charges.sum(each => if each.cause is :late_start | :speed_limits | :schedule {
+    0
+  } else {
+    each.seconds
+  })
+}
 
 test "charges are added up by cause and by culprit" {
   var ledger = Ledger()

@@ -19,6 +19,8 @@ pub fn Proposal.canceled_count(self) -> Int { @cancellations.sum(each => each.se
 fn Proposal.choices(self) -> List<Size> { @cancellations.flat_map(each => each.services()) }
 
 fn try_canceling(plan: Plan, group: Group, choices: [Size]) -> Proposal {
+  claim result.outcome.group == group
+
   var remaining = copy plan.roster
   cancellations = remaining.cancel_all(choices)
   Proposal { cancellations, outcome: simulation.run(plan, remaining, group) }
@@ -27,6 +29,7 @@ fn try_canceling(plan: Plan, group: Group, choices: [Size]) -> Proposal {
 // This always ends, since each round cancels a service, and an empty timetable has no backlog.
 pub fn suggest(plan: Plan, group: Group) -> Proposal {
   claim backlog.clears(plan, result.outcome)
+  claim result.outcome.group == group
 
   var proposal = try_canceling(plan, group, [])
   while not backlog.clears(plan, proposal.outcome) { proposal = cancel_one_more(plan, proposal) }
@@ -39,6 +42,8 @@ pub fn suggest(plan: Plan, group: Group) -> Proposal {
 // Prefers a cancellation that finishes the job, and then the most delay saved for each service
 // lost.
 fn cancel_one_more(plan: Plan, proposal: Proposal) -> Proposal {
+  claim result.outcome.group == proposal.outcome.group
+
   before = proposal.outcome
   candidates = shortlist(contributors(plan, before))
   scores = parallel.map(candidates, service => {
@@ -74,6 +79,7 @@ fn shortlist(services: [Size]) -> List<Size> {
 
 fn reinstate_one(plan: Plan, proposal: Proposal) -> Proposal? {
   claim if result is some(smaller) { backlog.clears(plan, smaller.outcome) }
+  claim if result is some(smaller) { smaller.outcome.group == proposal.outcome.group }
 
   choices = proposal.choices()
   for spared in proposal.cancellations {

@@ -26,6 +26,13 @@ test "the slow train that blocks the line is canceled, with its return working" 
 
 test "on any plan, what's left can be run, and nobody is held too long at the end" (seed: u32) {
   set_time_limit(120s)
+  check_suggestions(seed)
+}
+
+// In these plans, one for each passing order, two of the first choices turn out to be needless.
+test "every needless cancellation is taken back" { check_suggestions(each(180, 28, 143)) }
+
+fn check_suggestions(seed: u32) {
   plan = Plan.parse(random_plans.plan_text(seed))
   group = 1 + Int(seed) % 3
   proposal = suggest(plan, group)
@@ -34,6 +41,7 @@ test "on any plan, what's left can be run, and nobody is held too long at the en
   named = proposal.cancellations.map(each => each.service)
   expect remaining.cancel_all(named) == proposal.cancellations
   rerun = simulation.run(plan, remaining, group)
+  expect rerun == proposal.outcome
   expect rerun.runs.size == plan.services.size - proposal.canceled_count()
   audit.check_rules(plan, remaining, rerun)
 

@@ -44,6 +44,8 @@ type Simulation {
   }
 
 pub fn run(plan: Plan, roster: Roster, group: Group) -> Outcome {
+  claim result.group == group
+
   var simulation = Simulation {
     plan,
     interlocking: Interlocking(plan.line),
