@@ -43,6 +43,75 @@ test "the orders are compared, and the delays are explained" with scenarios {
   })
 }
 
+// E is early. The others queue at both ends behind a long train, and meet every kind of hold.
+const busy_morning = """
+  train freight length=1100m speed=72km/h accel=0.5m/s2 brake=0.5m/s2
+  limit 3km 3.4km 36km/h up
+  service E up railcar 07:00 arrives=07:09
+  service F down freight 08:00 late=1min
+  service U up railcar 08:03
+  service A down railcar 08:04
+  service V up railcar 08:05
+  service B down railcar 08:06
+  service W up railcar 08:07
+  tolerance 5min
+  clear-by 08:25
+  """
+
+test "the details and the suggestions are for the best order, or the one that's asked for"
+    with scenarios {
+  with_plan(busy_morning, () => {
+    expect part_of("plan", "PASSING") == """
+      PASSING ORDERS
+      Order        Late trains  Total delay   Worst  Backlog
+      alternating            6       40m34s  13m18s  overruns to 08:26:48
+      groups of 2            6       41m25s  12m47s  overruns to 08:26:17
+      groups of 3            6       34m30s  10m32s  clears at 08:24:02    <- best
+      groups of 4            6       34m30s  10m32s  clears at 08:24:02
+      """
+    expect part_of("plan", "SUGGESTED").contains("(groups of 3)\nNone, since")
+    expect part_of("plan --show 2", "SUGGESTED").contains("(groups of 2)\nThe backlog won't clear")
+  })
+}
+
+test "each cause is named, and only knock-on delay counts as received" with scenarios {
+  with_plan(busy_morning, () => {
+    expect part_of("plan", "DELAYS") == """
+      DELAYS (groups of 3)
+      Service  From  Booked    Left      Due       Arrived    Delay  Causes
+      E        Bay   07:00:00  07:00:00  07:09:00  07:07:06  -1m54s     36s  temporary speed limits
+                                                                     -2m30s  booked running time
+      F        Ash   08:00:00  08:01:00  08:07:20  08:08:20   1m00s   1m00s  late start
+      U        Bay   08:03:00  08:03:00  08:09:30  08:18:36   9m06s   1m40s  opposing F
+                                                                      3m37s  opposing A
+                                                                      2m43s  opposing B
+                                                                        30s  changeover after B
+                                                                        36s  temporary speed limits
+      A        Ash   08:04:00  08:04:00  08:10:30  08:13:10   2m40s   2m40s  no room to clear behind F
+      V        Bay   08:05:00  08:05:00  08:11:30  08:20:31   9m01s   8m25s  following U
+                                                                        36s  temporary speed limits
+      B        Ash   08:06:00  08:06:00  08:12:30  08:14:41   2m11s   2m11s  following A
+      W        Bay   08:07:00  08:13:50  08:13:30  08:24:02  10m32s   8m11s  following V
+                                                                      1m45s  no room to clear behind V
+                                                                        36s  temporary speed limits
+      """
+    expect part_of("plan", "HOW") == """
+      HOW DELAYS SPREAD (groups of 3)
+      Service  Received  Passed on  To
+      F              0s      4m20s  A 2m40s, U 1m40s
+      A           2m40s      5m48s  B 2m11s, U 3m37s
+      B           2m11s      3m13s  U 3m13s
+      U           8m30s      8m25s  V 8m25s
+      V           8m25s      9m56s  W 9m56s
+      The worst knock-on delay, traced back to its start:
+        F cost A 2m40s
+        A cost U 3m37s
+        U cost V 8m25s
+        V cost W 9m56s
+      """
+  })
+}
+
 test "a delay is traced through the trains that passed it on" with scenarios {
   with_plan(meeting, () => {
     expect part_of("plan", "HOW") == """
