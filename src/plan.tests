@@ -9,6 +9,16 @@ test "a service is booked for its normal running time, unless its arrival is giv
   expect plan.clear_by == units.clock("08:20")
 }
 
+test "the normal running time allows for gradients" {
+  service = plan_with("{round_trip}\ngradient 0km 2km 3%").services[0]
+  expect service.arrival - service.departure == service.journey.clear_run.size
+  expect service.arrival > plan_with(round_trip).services[0].arrival
+}
+
+test "the deadline is the last departure, wherever it's written" {
+  expect plan_with("{round_trip}\nservice X up railcar 07:00").clear_by == units.clock("08:20")
+}
+
 test "return workings are chained into diagrams, in whatever order they're written" {
   plan =
     plan_with("service E down railcar 09:00\n{round_trip} returns=E\nservice X up railcar 07:00")
@@ -70,5 +80,25 @@ test "a plan with a part missing is refused" {
   expect Plan.parse("from A\nto B\nsection S 1km 50mph shared") fails Mistake {
     line_number: none,
     message,
+  }
+}
+
+test "the shared sections are one stretch, with double track at both ends" {
+  pattern = each(0..32).to_radix(2, 5)
+  var text = "from A\nto B\n"
+  for index, mark in pattern.bytes {
+    text.add("section S{index} 1km 50mph {if mark == '1' { "shared" } else { "" }}\n")
+  }
+
+  stretch = pattern.trim_chars("0")
+  if pattern.starts_with("0")
+      and pattern.ends_with("0")
+      and stretch.has('1')
+      and not stretch.has('0') {
+    line = line_of(Draft.parse(text))
+    expect line.shared_from == pattern.find('1')
+    expect line.shared_to == line.shared_from + stretch.size
+  } else {
+    expect line_of(Draft.parse(text)) fails Mistake { .. }
   }
 }

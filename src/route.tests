@@ -48,3 +48,10 @@ test "a gradient that would strand a train or beat its brakes is refused" {
   expect Route(line_with_grade(60_000), railcar(), :down) fails :to_start(1_100_000)
   expect Route(line_with_grade(60_000), railcar(), :up) fails :to_stop(1_900_000)
 }
+
+// Gravity takes 499 mm/s² on the first and 500 on the second, which is all that the railcar has.
+test "a train needs some power and some braking to spare" {
+  direction = each(Direction.all)
+  expect Route(line_with_grade(50_900), railcar(), direction) succeeds
+  expect Route(line_with_grade(51_000), railcar(), direction) fails :to_start(_) | :to_stop(_)
+}
