@@ -187,11 +187,7 @@ fn Road.arrive(edit self) {
   claim every place in 0..@holds.size { @has_farthest_berth(place) }
 
   _ = @holds.remove(0)
-  for place in 0..@holds.size {
-    invariant every ahead in 0..place { @has_farthest_berth(ahead) }
-
-    @move_berth_up(place)
-  }
+  for place in 0..@holds.size { @move_berth_up(place) }
 }
 
 fn Road.move_berth_up(edit self, place: Size) {

@@ -71,6 +71,9 @@ pub proof fn there_is_room_to_clear(simulation: Simulation, direction: Direction
 
   spec road = simulation.interlocking.road(direction)
   exit_is_at_the_far_end(line, direction, road.signals)
+
+  // Its front is past the entry signal, so it has been admitted and has a berth.
+  prove trains[place].motion.position > road.signals.positions[road.signals.entry]
   berths_add_up(road, trains, place)
 }
 
