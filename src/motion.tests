@@ -43,6 +43,18 @@ test "braking starts sooner downhill, and ends at the signal" {
   expect (motion.position, motion.speed) == (10_000_000, 0)
 }
 
+test "a train asks for a section in the very second that the signal would first slow it" {
+  meters = each(1, 100, 2000)
+  route = Route(level_line([meters, 2000, 900], 1, 2), railcar(), :down)
+  var motion = Motion(route, meters * 1000)
+  for position in clear_run(route) {
+    asks = motion.is_checked(railcar())
+    motion.step(railcar())
+    expect asks == (motion.position < position)
+    if asks { break }
+  }
+}
+
 test "a train on its braking curve can stay on it" (
   distance: units.Distance,
   target: Speed,
