@@ -37,6 +37,8 @@
 - A plan is refused if a train couldn't start or stop on one of its gradients, or is too long ever
   to stand clear beyond the shared track.
 - A return working runs the other way, departs later and uses the same kind of train.
+- Suggestions start from what `--cancel` has left, so a suggested service's return working is the
+  next one that its train still has.
 - A train's last service may be canceled alone. The report then says where the train is left.
 - Delay is measured on arrival. Slack in the booked running time is the only negative cause, and
   includes any second that's gained by rounding. An early train doesn't reduce the total delay, and

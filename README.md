@@ -12,6 +12,9 @@ causes, how the delays spread, and what to cancel if the backlog won't clear.
     tmp/singletrack examples/harden.plan --cancel 6M70    # without a service and its return
     tmp/singletrack examples/harden.plan --width 40 --minutes 1    # another scale for the chart
 
+To try suggestions along with your own `--cancel`, name every service in both lists, including the
+return workings.
+
 It exits with 1 for a mistake in the plan, and 2 for a wrong option or a file that it can't read.
 
 In the chart, time runs down the page. Here U waits at the end of the shared track until D is clear:
@@ -60,18 +63,37 @@ A plan has one statement on each line, and `#` starts a comment. Distances are m
 
 ## What's proved, and what isn't
 
-**Proved,** whatever the passing order asks for:
-- The interlocking never gives a signal section to two trains in the same direction, and never gives
-  any of the shared track to opposing trains together.
-- A train that it admits has a berth of its own beyond the far end, which is long enough.
-- A train never moves past the spot where it was told to stop.
-- Canceling a service removes it and its return working from its train's list, and nothing else.
-  Each service that's left starts at the station where its train is.
+**Proved of where the trains are,** in every second and whatever the passing order asks for
+(src/safety.stet):
+- No part of a train is in a signal section with another train in the same direction.
+- Opposing trains are never on the shared track together.
+- A train on the shared track has a berth of its own beyond the far end, which is long enough. It
+  and all the trains ahead of it would fit there, even if the far station took none of them.
+- A train never passes the signal that ends the sections it has been given, and it keeps each one
+  until its tail has left.
 
-**Checked on every run:** a delay's causes add up to the delay, and the suggested cancellations
-clear the backlog. They come from a greedy search, so fewer might do.
+Those proofs start from the plan once it has been read, and end at the position that's recorded for
+each second. They don't say that a train's brakes could make each stop, or that the run finishes.
 
-**Only tested:** that trains are told to stop at the right signals and keep a section until their
-tails have left it, that every service arrives, and the speed limits, acceleration, braking, turns,
-turnarounds, the blame for each delay, the plan reader and the report. An independent audit checks
-the safety rules and the physics on random plans, from where each train was in each second.
+**Also proved:**
+- The interlocking refuses a section only if a safety rule forbids it, frees the sections behind a
+  tail, and moves every berth up when a train arrives.
+- Canceling removes each named service and its return working, keeps the other services in order,
+  and lists just those that went. A return working that's named along with its service takes
+  nothing more. Each service that's left starts at the station where its train is.
+- Given the delays and their causes, a backlog is said to clear just when NOTES.md says that it does.
+
+**Checked on every run:** a delay's causes add up to the delay, though what's left over goes to the
+booked running time. The search for cancellations only ends at a run that clears the backlog under
+the same passing order. It's greedy, so fewer might do.
+
+**Only tested:**
+- Speed limits, acceleration, braking, and that every service arrives. An independent audit checks
+  these on random plans, from where each train was in each second, and also that no lost time hides
+  in the booked running time.
+- Turns, changeovers, turnarounds and which train is blamed. On random plans, every run has to equal
+  that of a slow, plain signaler (src/model.tests). How a restart's lost time is charged is tested
+  by examples.
+- That canceling the suggested services gives the run that the search found.
+- The plan reader, including which service returns as which, the choice of the best order, and the
+  report.
