@@ -52,6 +52,9 @@ pub fn Train.step(edit self) {
   // The position that's recorded is the one that the safety rules are about.
   claim @positions == old @positions + [@motion.position]
 
+  // It only moves forward, and toward the same signal.
+  claim @motion.position >= old @motion.position and @motion.stop() == (old self).motion.stop()
+
   @motion.step(@journey.route.stock)
   @positions.push(@motion.position)
 
