@@ -69,11 +69,12 @@ A plan has one statement on each line, and `#` starts a comment. Distances are m
 - Opposing trains are never on the shared track together.
 - A train on the shared track has a berth of its own beyond the far end, which is long enough. It
   and all the trains ahead of it would fit there, even if the far station took none of them.
-- A train never passes the signal that ends the sections it has been given, and it keeps each one
-  until its tail has left.
+- A train never runs beyond the sections that it has been given, except into the far station, and it
+  keeps each one until its tail has left.
 
 Those proofs start from the plan once it has been read, and end at the position that's recorded for
-each second. They don't say that a train's brakes could make each stop, or that the run finishes.
+each second. They don't say that a train's brakes could make each stop, that it's only taken off the
+line once all of it is in, or that the run finishes. Those are tested.
 
 **Also proved:**
 - The interlocking refuses a section only if a safety rule forbids it, frees the sections behind a
@@ -81,7 +82,8 @@ each second. They don't say that a train's brakes could make each stop, or that 
 - Canceling removes each named service and its return working, keeps the other services in order,
   and lists just those that went. A return working that's named along with its service takes
   nothing more. Each service that's left starts at the station where its train is.
-- Given the delays and their causes, a backlog is said to clear just when NOTES.md says that it does.
+- Given the delays and their causes, a backlog is said to clear just if no train that others have
+  made more than `tolerance` late arrives after `clear-by`.
 
 **Checked on every run:** a delay's causes add up to the delay, though what's left over goes to the
 booked running time. The search for cancellations only ends at a run that clears the backlog under
