@@ -21,6 +21,22 @@ test "a limit that a train never reaches doesn't change its time" {
   expect (run_time(Line { ..descent, limits }) - run_time(descent)).abs() <= 3
 }
 
+test "a level line is no slower for having its gradient given every 20 m" {
+  gradients =
+    List.filled_by(195, n => Gradient { from: n * 20_000, to: (n + 1) * 20_000, grade: 0 })
+  expect run_time(Line { ..short_line(), gradients }) == run_time(short_line())
+}
+
+// As this train runs off the descent, its braking rises evenly from 0.054 to 0.25 m/s², so it can
+// come into the station at 14.6 m/s. With only 0.054 m/s² it could come in at 8.7 m/s.
+test "a long train's brakes get better as it runs off a descent" {
+  gradients: List<Gradient> = [Gradient { from: 1_000_000, to: 3_900_000, grade: -20_000 }]
+  freight = Stock { ..railcar(), length: 700_000, braking: 250 }
+  positions = clear_run(Route(Line { ..short_line(), gradients }, freight, :down))
+  second = positions.partition_point(position => position < 3_900_000)
+  expect (positions[second] - positions[second - 1] - 14_600).abs() <= 500
+}
+
 fn long_hill(grade: Int) -> Line {
   gradients: List<Gradient> = [Gradient { from: 0, to: 30_000_000, grade }]
   Line { ..level_line([10_000, 10_000, 10_000], 1, 2), gradients }
