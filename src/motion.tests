@@ -1,5 +1,7 @@
-import ./railway { Gradient, Limit, Line }
+import random
+import ./railway { Direction, Gradient, Limit, Line }
 import ./samples { level_line, railcar, short_line }
+import ./textbook
 
 fn run_time(line: Line) -> Int { clear_run(Route(line, railcar(), :down)).size }
 
@@ -35,6 +37,30 @@ test "a long train's brakes get better as it runs off a descent" {
   positions = clear_run(Route(Line { ..short_line(), gradients }, freight, :down))
   second = positions.partition_point(position => position < 3_900_000)
   expect (positions[second] - positions[second - 1] - 14_600).abs() <= 500
+}
+
+// Moving in whole seconds gains or loses a little at each change of speed, and loses some more
+// where the gradient changes within a second.
+test "a clear run takes the textbook time on any everyday line" (seed: u32, direction: Direction) {
+  set_time_limit(120s)
+  (line, stock) = textbook.draw(seed)
+  seconds = F64(clear_run(Route(line, stock, direction)).size)
+  expect -3.0 <= seconds - textbook.running_seconds(line, stock, direction) <= 8.0
+}
+
+test "the same railway gives the same run, however it's written" (seed: u32, direction: Direction) {
+  (line, stock) = textbook.draw(seed)
+  var rng = random.new(seed), rewritten = Line { ..line, gradients: [] }
+  for gradient in line.gradients {
+    middle = rng.between(gradient.from + 1, gradient.to - 1)
+    rewritten.gradients.extend([
+      Gradient { ..gradient, to: middle },
+      Gradient { ..gradient, from: middle },
+    ])
+    rewritten.limits.push(Limit { from: gradient.from, to: middle, speed: stock.top_speed })
+  }
+
+  expect clear_run(Route(rewritten, stock, direction)) == clear_run(Route(line, stock, direction))
 }
 
 fn long_hill(grade: Int) -> Line {
