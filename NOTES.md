@@ -18,6 +18,7 @@
 2. Opposing trains are never on the shared track together.
 3. A train enters the shared track only when it has room to clear the far end.
 4. No train passes a red signal, breaks a speed limit, or speeds up or brakes harder than it can.
+   Nor is it slower than it has to be, however finely the plan gives the gradients.
 5. No service runs without its train: a return working waits for the train to come in, and is
    canceled with the service that would have brought it.
 6. Every second of a delay has a cause, and the causes add up to the delay.
@@ -32,8 +33,8 @@
   the shared track once it has been given the section before it.
 - A group is counted from the last change of direction, including trains that nobody waited for.
 - A speed limit holds until the tail has left it, and a gradient is averaged over the train. Rolling
-  and air resistance aren't modeled separately. While the gradient under a train is changing, its
-  driver brakes for the worst of it.
+  and air resistance aren't modeled separately. A driver brakes for the worst gradient within a
+  second's travel.
 - A plan is refused if a train couldn't start or stop on one of its gradients, or is too long ever
   to stand clear beyond the shared track.
 - A return working runs the other way, departs later and uses the same kind of train.

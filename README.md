@@ -24,7 +24,7 @@ In the chart, time runs down the page. Here U waits at the end of the shared tra
     08:00   D>  ⠙⠒⠒⠦⠤⢤⣀⣀⡀          ┊⣀⣀⡤⠤⠴⠒⠒⠋  <U
     08:02               ⠉⠉⠙⠒⠒⠤⠤⣄⣀⣀ ⢸⠁
     08:04               ┊       ⢀⣈⣉⠽⠓⠒⠲⠤⠤⣄⣀⡀
-    08:06             ⢀⣀⣀⡤⠤⠴⠒⠒⠋⠉⠉  ┊       ⠘  D
+    08:06             ⢀⣀⣀⡤⠤⠴⠒⠒⠋⠉⠉  ┊       ⠈  D
     08:08  U+3  ⡤⠤⠒⠒⠊⠉⠉ ┊          ┊
 
 ## The plan

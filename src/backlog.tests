@@ -4,21 +4,21 @@ import ./units
 
 fn alternating(plan: Plan) -> Outcome { simulation.run(plan, plan.roster, 1) }
 
-// U loses 200 s to D, and arrives at 08:09:50.
+// U loses 200 s to D, and arrives at 08:09:49.
 const meeting = "service D down railcar 08:00\nservice U up railcar 08:00"
 
 test "a backlog is a train beyond the tolerance, and has to be in by the deadline" {
   (settings, expected) = each(
     ("tolerance 199s", false),
     ("tolerance 200s", true),
-    ("tolerance 0s\nclear-by 08:09:49", false),
-    ("tolerance 0s\nclear-by 08:09:50", true),
+    ("tolerance 0s\nclear-by 08:09:48", false),
+    ("tolerance 0s\nclear-by 08:09:49", true),
   )
 
   plan = plan_with("{meeting}\n{settings}")
   expect clears(plan, alternating(plan)) == expected
   expect last_arrival(plan, alternating(plan))
-    == if plan.tolerance < 200 { units.clock("08:09:50") } else { none }
+    == if plan.tolerance < 200 { units.clock("08:09:49") } else { none }
 }
 
 test "a train's own delay isn't a backlog, and nor is a wait that its slack covers" {

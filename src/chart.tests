@@ -18,13 +18,13 @@ test "a wait is an upright line, and an empty night is left out" {
       08:00   D>  ⠙⠒⠒⠦⠤⢤⣀⣀⡀          ┊⣀⣀⡤⠤⠴⠒⠒⠋  <U
       08:02               ⠉⠉⠙⠒⠒⠤⠤⣄⣀⣀ ⢸⠁
       08:04               ┊       ⢀⣈⣉⠽⠓⠒⠲⠤⠤⣄⣀⡀
-      08:06             ⢀⣀⣀⡤⠤⠴⠒⠒⠋⠉⠉  ┊       ⠘  D
+      08:06             ⢀⣀⣀⡤⠤⠴⠒⠒⠋⠉⠉  ┊       ⠈  D
       08:08  U+3  ⡤⠤⠒⠒⠊⠉⠉ ┊          ┊
         ⋮
       32:00               ┊          ⢀⣀⣀⡤⠤⠴⠒⠒⠋  <N
       32:02               ┊ ⣀⣀⣠⠤⠤⠒⠒⠋⠉⠉
       32:04       ⢀⣀⣠⠤⠤⠖⠒⠚⠉⠉⠁        ┊
-      32:06    N  ⠃       ┊          ┊
+      32:06    N  ⠁       ┊          ┊
       """
 }
 

@@ -29,16 +29,16 @@ test "the orders are compared, and the delays are explained" with scenarios {
     expect part_of("plan --group 5", "PASSING") == """
       PASSING ORDERS
       Order        Late trains  Total delay  Worst  Backlog
-      alternating            2        6m10s  3m20s  none     <- best
-      groups of 5            2        6m10s  3m20s  none
+      alternating            2        6m09s  3m20s  none     <- best
+      groups of 5            2        6m09s  3m20s  none
       """
     expect part_of("plan --show 7", "DELAYS") == """
       DELAYS (groups of 7)
       Service  From  Booked    Left      Due       Arrived   Delay  Causes
-      D        Ash   08:00:00  08:00:00  08:06:30  08:06:30     0s
-      U        Bay   08:00:00  08:00:00  08:06:30  08:09:50  3m20s   2m50s  opposing D
+      D        Ash   08:00:00  08:00:00  08:06:29  08:06:29     0s
+      U        Bay   08:00:00  08:00:00  08:06:29  08:09:49  3m20s   2m50s  opposing D
                                                                        30s  changeover after D
-      R        Ash   08:12:00  08:14:50  08:18:30  08:21:20  2m50s   2m50s  waiting for its train off U
+      R        Ash   08:12:00  08:14:49  08:18:29  08:21:18  2m49s   2m49s  waiting for its train off U
       """
   })
 }
@@ -64,10 +64,10 @@ test "the details and the suggestions are for the best order, or the one that's 
     expect part_of("plan", "PASSING") == """
       PASSING ORDERS
       Order        Late trains  Total delay   Worst  Backlog
-      alternating            6       40m34s  13m18s  overruns to 08:26:48
-      groups of 2            6       41m25s  12m47s  overruns to 08:26:17
-      groups of 3            6       34m30s  10m32s  clears at 08:24:02    <- best
-      groups of 4            6       34m30s  10m32s  clears at 08:24:02
+      alternating            6       40m28s  13m16s  overruns to 08:26:45
+      groups of 2            6       41m18s  12m45s  overruns to 08:26:14
+      groups of 3            6       34m24s  10m30s  clears at 08:23:59    <- best
+      groups of 4            6       34m24s  10m30s  clears at 08:23:59
       """
     expect part_of("plan", "SUGGESTED").contains("(groups of 3)\nNone, since")
     expect part_of("plan --show 2", "SUGGESTED").contains("(groups of 2)\nThe backlog won't clear")
@@ -79,35 +79,35 @@ test "each cause is named, and only knock-on delay counts as received" with scen
     expect part_of("plan", "DELAYS") == """
       DELAYS (groups of 3)
       Service  From  Booked    Left      Due       Arrived    Delay  Causes
-      E        Bay   07:00:00  07:00:00  07:09:00  07:07:06  -1m54s     36s  temporary speed limits
-                                                                     -2m30s  booked running time
-      F        Ash   08:00:00  08:01:00  08:07:20  08:08:20   1m00s   1m00s  late start
-      U        Bay   08:03:00  08:03:00  08:09:30  08:18:36   9m06s   1m40s  opposing F
-                                                                      3m37s  opposing A
+      E        Bay   07:00:00  07:00:00  07:09:00  07:07:05  -1m55s     36s  temporary speed limits
+                                                                     -2m31s  booked running time
+      F        Ash   08:00:00  08:01:00  08:07:19  08:08:19   1m00s   1m00s  late start
+      U        Bay   08:03:00  08:03:00  08:09:29  08:18:34   9m05s   1m40s  opposing F
+                                                                      3m36s  opposing A
                                                                       2m43s  opposing B
                                                                         30s  changeover after B
                                                                         36s  temporary speed limits
-      A        Ash   08:04:00  08:04:00  08:10:30  08:13:10   2m40s   2m40s  no room to clear behind F
-      V        Bay   08:05:00  08:05:00  08:11:30  08:20:31   9m01s   8m25s  following U
+      A        Ash   08:04:00  08:04:00  08:10:29  08:13:08   2m39s   2m39s  no room to clear behind F
+      V        Bay   08:05:00  08:05:00  08:11:29  08:20:29   9m00s   8m24s  following U
                                                                         36s  temporary speed limits
-      B        Ash   08:06:00  08:06:00  08:12:30  08:14:41   2m11s   2m11s  following A
-      W        Bay   08:07:00  08:13:50  08:13:30  08:24:02  10m32s   8m11s  following V
+      B        Ash   08:06:00  08:06:00  08:12:29  08:14:39   2m10s   2m10s  following A
+      W        Bay   08:07:00  08:13:49  08:13:29  08:23:59  10m30s   8m09s  following V
                                                                       1m45s  no room to clear behind V
                                                                         36s  temporary speed limits
       """
     expect part_of("plan", "HOW") == """
       HOW DELAYS SPREAD (groups of 3)
       Service  Received  Passed on  To
-      F              0s      4m20s  A 2m40s, U 1m40s
-      A           2m40s      5m48s  B 2m11s, U 3m37s
-      B           2m11s      3m13s  U 3m13s
-      U           8m30s      8m25s  V 8m25s
-      V           8m25s      9m56s  W 9m56s
+      F              0s      4m19s  A 2m39s, U 1m40s
+      A           2m39s      5m46s  B 2m10s, U 3m36s
+      B           2m10s      3m13s  U 3m13s
+      U           8m29s      8m24s  V 8m24s
+      V           8m24s      9m54s  W 9m54s
       The worst knock-on delay, traced back to its start:
-        F cost A 2m40s
-        A cost U 3m37s
-        U cost V 8m25s
-        V cost W 9m56s
+        F cost A 2m39s
+        A cost U 3m36s
+        U cost V 8m24s
+        V cost W 9m54s
       """
   })
 }
@@ -118,7 +118,7 @@ test "a delay is traced through the trains that passed it on" with scenarios {
       HOW DELAYS SPREAD (alternating)
       Service  Received  Passed on  To
       D              0s      3m20s  U 3m20s
-      U           3m20s      2m50s  R 2m50s
+      U           3m20s      2m49s  R 2m49s
       The worst knock-on delay, traced back to its start:
         D cost U 3m20s
       """
@@ -127,7 +127,7 @@ test "a delay is traced through the trains that passed it on" with scenarios {
 
 test "the trace follows a delay onto a return working" with scenarios {
   with_plan("{meeting}\nturnaround 10min", () => {
-    expect part_of("plan", "HOW").ends_with("start:\n  D cost U 3m20s\n  U cost R 7m50s")
+    expect part_of("plan", "HOW").ends_with("start:\n  D cost U 3m20s\n  U cost R 7m49s")
   })
 }
 
@@ -146,7 +146,7 @@ test "a suggestion says where it leaves a train" with scenarios {
       SUGGESTED CANCELLATIONS (alternating)
       The backlog won't clear: 1 train arrives after 08:12:00 with over 1m00s of knock-on delay.
         Cancel D (08:00 from Ash), which has no return working, so its train is left at Ash.
-      With 1 service canceled it clears, and the total delay goes from 6m10s to 0s.
+      With 1 service canceled it clears, and the total delay goes from 6m09s to 0s.
       """
   })
 }
@@ -156,7 +156,7 @@ test "the planner's own cancellation takes the return working too" with scenario
     expect part_of("plan --cancel U", "Ash")
       .ends_with("Cancel U (08:00 from Bay), and its return working R (08:12 from Ash).")
     expect part_of("plan --cancel U", "DELAYS").lines()[2..]
-      == ["D        Ash   08:00:00  08:00:00  08:06:30  08:06:30     0s"]
+      == ["D        Ash   08:00:00  08:00:00  08:06:29  08:06:29     0s"]
     expect part_of("plan --cancel U --cancel D", "HOW").ends_with("No train delays another.")
     expect run_command("plan --cancel X")
       == CommandResult { exit_code: 2, stderr: "singletrack: there's no service X to cancel\n" }

@@ -1,5 +1,5 @@
 import random
-import ./railway { Direction, Gradient, Limit, Line }
+import ./railway { Direction, Gradient, Limit, Line, Stock }
 import ./samples { level_line, railcar, short_line }
 import ./textbook
 
@@ -14,13 +14,12 @@ test "a limit costs the textbook time" {
   expect (run_time(line) - run_time(short_line()) - 35).abs() <= 1
 }
 
-// The railcar can barely stop on this descent, and this limit once saved it 150 s. The limit cuts
-// three more pieces, each of which can round by a second.
+// The railcar can barely stop on this descent, so any change in its braking would show.
 test "a limit that a train never reaches doesn't change its time" {
   gradients: List<Gradient> = [Gradient { from: 3_000_000, to: 3_900_000, grade: -49_000 }]
   limits: List<Limit> = [Limit { from: 3_800_000, to: 3_850_000, speed: 25_000 }]
   descent = Line { ..short_line(), gradients }
-  expect (run_time(Line { ..descent, limits }) - run_time(descent)).abs() <= 3
+  expect run_time(Line { ..descent, limits }) == run_time(descent)
 }
 
 test "a level line is no slower for having its gradient given every 20 m" {
@@ -77,11 +76,12 @@ test "a heavy train settles at its balancing speed on a climb" {
 // v²/2b, where gravity adds to the brakes or takes from them.
 test "braking starts sooner downhill, and ends at the signal" {
   (grade, meters) = each((0, 400), (-20_000, 658), (20_000, 287))
-  var motion = Motion(Route(long_hill(grade), railcar(), :down), 10_000_000)
-  while not motion.is_checked(railcar()) { motion.step(railcar()) }
+  route = Route(long_hill(grade), railcar(), :down)
+  var motion = Motion(route, 10_000_000)
+  while not motion.is_checked(route) { motion.step(route) }
   expect ((10_000_000 - motion.position) / 1000 - meters).abs() <= 20  // a second's travel
 
-  for _ in 0..100 { motion.step(railcar()) }
+  for _ in 0..100 { motion.step(route) }
   expect (motion.position, motion.speed) == (10_000_000, 0)
 }
 
@@ -90,20 +90,9 @@ test "a train asks for a section in the very second that the signal would first 
   route = Route(level_line([meters, 2000, 900], 1, 2), railcar(), :down)
   var motion = Motion(route, meters * 1000)
   for position in clear_run(route) {
-    asks = motion.is_checked(railcar())
-    motion.step(railcar())
+    asks = motion.is_checked(route)
+    motion.step(route)
     expect asks == (motion.position < position)
     if asks { break }
-  }
-}
-
-test "a train on its braking curve can stay on it" (
-  distance: units.Distance,
-  target: Speed,
-  braking: Braking,
-) {
-  speed = approach_speed(distance, target, braking)
-  if speed > target {
-    expect approach_speed(distance - speed, target, braking) >= speed - braking
   }
 }

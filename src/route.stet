@@ -1,26 +1,20 @@
 // The line as one kind of train meets it in one direction. Positions are those of the train's
 // front, from its origin. It starts at the first signal, and ends with its tail just past the last
 // one.
+import ./curve { Curve }
+import ./piece { Piece }
 import ./railway { Direction, Line, Stock }
 import ./units { SpeedLimit }
 
-const gravity = 9807  // mm/s²
-
-// What the brakes and the gradient can do together, in mm/s².
-pub type Braking = Int where 1 <= it <= 6000
-
-// A stretch over which the train has one speed limit, and the gradient under it changes evenly. A
-// drag is the speed that gravity takes away each second, so it's negative downhill.
-pub data Piece {
-  from: Int,
-  to: Int,
-  limit: SpeedLimit,
-  first_drag: Int,
-  last_drag: Int,
-  braking: Braking,
-}
-
-pub data Route { stock: Stock, pieces: List<Piece>, finish: Int }
+// `slowdowns` has a curve for the finish and for each place where the limit falls, in the order
+// that they start. `stops` has one for each place where a train can be told to stop.
+pub data Route {
+  stock: Stock,
+  pieces: List<Piece>,
+  finish: Int,
+  slowdowns: List<Curve>,
+  stops: Map<Int, Curve>,
+} where stops.all((spot, stop) => stop.spot == spot and stop.target == 0)
 
 // A gradient that a train couldn't start on or stop on, and its distance from the first station.
 pub type TooSteep = to_start(at: Int) | to_stop(at: Int)
@@ -28,41 +22,51 @@ pub type TooSteep = to_start(at: Int) | to_stop(at: Int)
 data Zone { from: Int, to: Int, speed: SpeedLimit }
 data Slope { from: Int, to: Int, grade: Int }
 
-pub fn Piece.drag(self, position: Int) -> Int {
-  @first_drag + (@last_drag - @first_drag) * (position - @from) / (@to - @from)
+pub fn Route.new(line: Line, stock: Stock, direction: Direction) -> Route {
+  pieces = pieces_of(line, stock, direction)
+  finish = line.length() + stock.length
+  spots = line.signals(direction).positions + [finish]
+  stops = Map.of(spots, spot => (spot, Curve(pieces, stock, spot, 0)))
+
+  var slowdowns: List<Curve> = [Curve(pieces, stock, finish, 0)]
+  for index in 1..pieces.size {
+    Piece { from, limit, .. } = pieces[index]
+    if limit < pieces[index - 1].limit { slowdowns.push(Curve(pieces, stock, from, limit)) }
+  }
+
+  slowdowns.sort_by(each => each.start)
+  Route { stock, pieces, finish, slowdowns, stops }
 }
 
-pub fn Route.new(line: Line, stock: Stock, direction: Direction) -> Route {
+pub fn Route.curve_to(self, stop: Int) -> Curve {
+  claim result.spot == stop and result.target == 0
+
+  @stops.get(stop) else panic("a train is told to stop where there's no signal")
+}
+
+fn pieces_of(line: Line, stock: Stock, direction: Direction) -> List<Piece> {
   zones = speed_zones(line, direction)
   slopes = slopes_of(line, direction)
-  finish = line.length() + stock.length
   cuts = cuts_of(zones, slopes, stock.length)
-  normal_cuts = cuts_of(speed_zones(Line { ..line, limits: [] }, direction), slopes, stock.length)
 
   var pieces = List<Piece>()
   for index in 1..cuts.size {
     (from, to) = (cuts[index - 1], cuts[index])
-    first_drag = drag_at(slopes, from, stock.length)
-    last_drag = drag_at(slopes, to, stock.length)
-    if last_drag >= stock.acceleration { fail TooSteep.to_start(place_of(line, direction, to)) }
-
-    // The driver allows for the worst gradient of the piece that there'd be without the works. If a
-    // temporary limit's ends counted too, it would let the train brake later and so gain time.
-    next = normal_cuts.partition_point(cut => cut < to)
-    (start, end) = (normal_cuts[next - 1], normal_cuts[next])
-    worst_drag = min(drag_at(slopes, start, stock.length), drag_at(slopes, end, stock.length))
-    braking = Braking.of(stock.braking + worst_drag)
-      else fail TooSteep.to_stop(place_of(line, direction, end))
-
     var limit = stock.top_speed
     for zone in zones {
       if zone.from < to and from - stock.length < zone.to { limit = min(limit, zone.speed) }
     }
 
-    pieces.push(Piece { from, to, limit, first_drag, last_drag, braking })
+    first_rise = rise_at(slopes, from, stock.length)
+    rise_per_mm = (rise_at(slopes, to, stock.length) - first_rise) / (to - from)
+    next = Piece { from, to, limit, first_rise, rise_per_mm }
+    drag = next.drag(stock, to)
+    if drag >= stock.acceleration { fail TooSteep.to_start(place_of(line, direction, to)) }
+    if -drag >= stock.braking { fail TooSteep.to_stop(place_of(line, direction, to)) }
+    pieces.push(next)
   }
 
-  Route { stock, pieces, finish }
+  pieces
 }
 
 // Something changes whenever the front or the tail meets the edge of a zone or a slope.
@@ -108,12 +112,9 @@ fn slopes_of(line: Line, direction: Direction) -> List<Slope> {
   })
 }
 
-// The train's weight is spread evenly, so it feels the average of the grades under it.
-fn drag_at(slopes: [Slope], front: Int, length: Int) -> Int {
-  rise = slopes.sum(slope => {
+fn rise_at(slopes: [Slope], front: Int, length: Int) -> Int {
+  slopes.sum(slope => {
     overlap = min(slope.to, front) - max(slope.from, front - length)
     max(overlap, 0) * slope.grade
   })
-
-  rise / length * gravity / 1_000_000
 }

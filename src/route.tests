@@ -38,10 +38,10 @@ fn line_with_grade(grade: Int) -> Line {
 test "a climb one way is a descent the other, and comes on as the train runs onto it" {
   down = Route(line_with_grade(20_000), railcar(), :down)
   up = Route(line_with_grade(20_000), railcar(), :up)
-  expect [1000, 1050, 1500, 2050, 2100].map(at => down.piece_at(at).drag(at * 1000))
+  expect [1000, 1050, 1500, 2050, 2100].map(at => down.piece_at(at).drag(railcar(), at * 1000))
     == [0, 98, 196, 98, 0]
-  expect down.piece_at(1500).braking == 500 + 196
-  expect up.piece_at(2400).braking == 500 - 196
+  expect piece.worst_braking(down.pieces, railcar(), 1_500_000, 1_600_000) == 500 + 196
+  expect piece.worst_braking(up.pieces, railcar(), 2_400_000, 2_500_000) == 500 - 196
 }
 
 test "a gradient that would strand a train or beat its brakes is refused" {

@@ -80,9 +80,9 @@ test "a train that's ready goes ahead of one that's late" {
   expect runs.map(each => each.delay) == [0, 1200]
 }
 
-// D arrives at 08:06:30, so its train has turned around at 08:11:30.
+// D arrives at 08:06:29, so its train has turned around at 08:11:29.
 test "a turnaround is kept to the second" {
-  (departure, delay) = each(("08:11:29", 1), ("08:11:30", 0))
+  (departure, delay) = each(("08:11:28", 1), ("08:11:29", 0))
   runs = runs_of("service D down railcar 08:00 returns=U\nservice U up railcar {departure}")
   expect runs[1].delay == delay
 }
@@ -130,7 +130,11 @@ test "any plan is run to the end within the rules" (seed: u32) { audit_random_pl
 test "a second that rounding wins back isn't credited to another train" { audit_random_plan(784) }
 
 test "a second that rounding wins counts as slack" {
-  audit_random_plan(each(14_851, 4_175_304_220))
+  audit_random_plan(each(14_851, 54_970, 4_175_304_220))
+}
+
+test "a signal's curve that dips below the last one's doesn't make a train brake too hard" {
+  audit_random_plan(2_629_485_280)
 }
 
 test "trains move and are blamed just as a plain signaler would have them" (seed: u32) {

@@ -31,7 +31,7 @@ pub fn Train.new(
   Train { service, motion: Motion(journey.route, stop), journey, departed: now, ledger }
 }
 
-pub fn Train.needs_next_section(self) -> Bool { @motion.is_checked(@journey.route.stock) }
+pub fn Train.needs_next_section(self) -> Bool { @motion.is_checked(@journey.route) }
 
 pub fn Train.hold(edit self, cause: Cause) {
   if @held_by is none { @slowed_by = cause }
@@ -55,7 +55,7 @@ pub fn Train.step(edit self) {
   // It only moves forward, and toward the same signal.
   claim @motion.position >= old @motion.position and @motion.stop() == (old self).motion.stop()
 
-  @motion.step(@journey.route.stock)
+  @motion.step(@journey.route)
   @positions.push(@motion.position)
 
   while @journey.clear_run.get(@clear_seconds) is some(position) and position <= @motion.position {

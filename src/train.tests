@@ -9,8 +9,7 @@ fn Train.wait(edit self, cause: Cause, seconds: Int) {
   }
 }
 
-// It covers 20 s of ground while it brakes, and loses the same in getting back to speed. Moving in
-// whole seconds saves it one.
+// It covers 20 s of ground while it brakes, and loses the same in getting back to speed.
 test "each restart is charged to what caused that stop" {
   booked = plan_with("service D down railcar 08:00").services[0]
   var train = Train(0, booked.journey, booked.departure, Ledger(), 2_000_000)
@@ -23,5 +22,5 @@ test "each restart is charged to what caused that stop" {
 
   charges = train.into_run(booked).ledger.charges
   expect charges.map(charge => charge.cause) == [:opposing(1), :following(2)]
-  expect charges.map(charge => charge.seconds) == [99, 59]
+  expect charges.map(charge => charge.seconds) == [100, 60]
 }
