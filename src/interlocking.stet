@@ -102,7 +102,7 @@ fn Road.depart(edit self, service: Size, length: Length) -> Bool {
   true
 }
 
-spec fn Road.is_safe_to_advance(self, place: Size, opposing: Size?) -> Bool {
+spec fn Road.is_safe_to_advance(self, place: Size, is_opposed: Bool) -> Bool {
   require place < @holds.size
 
   hold = @holds[place]
@@ -112,7 +112,7 @@ spec fn Road.is_safe_to_advance(self, place: Size, opposing: Size?) -> Bool {
       and @signals.positions[berth.rear] - @signals.positions[@signals.exit] >= hold.length
   }
 
-  is_free and (hold.front != @signals.entry or (opposing is none and has_room))
+  is_free and (hold.front != @signals.entry or (not is_opposed and has_room))
 }
 
 fn Road.advance(edit self, place: Size, opposing: Size?) -> Refusal? {
@@ -120,7 +120,7 @@ fn Road.advance(edit self, place: Size, opposing: Size?) -> Refusal? {
   claim if opposing is not none and @holds_shared_track() { (old self).holds_shared_track() }
 
   // A train is only refused if a safety rule forbids the move.
-  claim (result is none) == (old self).is_safe_to_advance(place, opposing)
+  claim (result is none) == (old self).is_safe_to_advance(place, opposing is not none)
 
   // It gains just the next section, or nothing changes.
   spec before = (old @holds)[place]
@@ -147,6 +147,14 @@ fn Road.advance(edit self, place: Size, opposing: Size?) -> Refusal? {
   none
 }
 
+// No section behind the tail is kept, unless it's the train's only one.
+spec fn Road.has_released(self, place: Size, tail: Int) -> Bool {
+  require place < @holds.size
+
+  hold = @holds[place]
+  hold.rear + 1 == hold.front or tail < @signals.positions[hold.rear + 1]
+}
+
 fn Road.release(edit self, place: Size, tail: Int) {
   require place < @holds.size
   claim if @holds_shared_track() { (old self).holds_shared_track() }
@@ -157,9 +165,7 @@ fn Road.release(edit self, place: Size, tail: Int) {
 
   // The section under the tail is kept.
   claim @holds[place].rear == before.rear or @signals.positions[@holds[place].rear] <= tail
-
-  // No section behind the tail is kept, unless it's the train's only one.
-  claim @holds[place].rear + 1 == before.front or tail < @signals.positions[@holds[place].rear + 1]
+  claim @has_released(place, tail)
 
   hold = @holds[place]
   var rear = hold.rear
@@ -221,23 +227,42 @@ pub fn Interlocking.depart(edit self, direction: Direction, service: Size, lengt
   if direction is :down { @down.depart(service, length) } else { @up.depart(service, length) }
 }
 
+spec fn Interlocking.is_safe_to_advance(self, direction: Direction, place: Size) -> Bool {
+  require place < @road(direction).holds.size
+
+  opposite = if direction is :down { @up } else { @down }
+  @road(direction).is_safe_to_advance(place, opposite.holds_shared_track())
+}
+
 // Returns what `advance` would, and changes nothing.
 pub fn Interlocking.refusal(self, direction: Direction, place: Size) -> Refusal? {
+  require place < @road(direction).holds.size
+  claim if result is not none { not @is_safe_to_advance(direction, place) }
+
   @road(direction).refusal(place, @last_on_shared_track(direction.opposite()))
 }
 
 // Gives a train its next section, or says why not.
 pub fn Interlocking.advance(edit self, direction: Direction, place: Size) -> Refusal? {
+  require place < @road(direction).holds.size
+  claim (result is none) == (old self).is_safe_to_advance(direction, place)
+
   opposing = @last_on_shared_track(direction.opposite())
   if direction is :down { @down.advance(place, opposing) } else { @up.advance(place, opposing) }
 }
 
 // Frees the sections that are wholly behind a train's tail.
 pub fn Interlocking.release(edit self, direction: Direction, place: Size, tail: Int) {
+  require place < @road(direction).holds.size
+  claim @road(direction).has_released(place, tail)
+
   if direction is :down { @down.release(place, tail) } else { @up.release(place, tail) }
 }
 
 // Takes the leading train off the line, and lets the others' berths move up.
 pub fn Interlocking.arrive(edit self, direction: Direction) {
+  claim @road(direction).holds.size == (old self).road(direction).holds.size - 1
+  claim every place in 0..@road(direction).holds.size { @road(direction).has_farthest_berth(place) }
+
   if direction is :down { @down.arrive() } else { @up.arrive() }
 }
