@@ -29,8 +29,10 @@ test "on any plan, what's left can be run, and nobody is held too long at the en
   check_suggestions(seed)
 }
 
-// In these plans, one for each passing order, two of the first choices turn out to be needless.
-test "every needless cancellation is taken back" { check_suggestions(each(180, 28, 143)) }
+// In the first three plans, one for each passing order, two of the first choices are needless.
+test "every needless cancellation is taken back" {
+  check_suggestions(each(180, 661, 1976, 28, 143))
+}
 
 fn check_suggestions(seed: u32) {
   plan = Plan.parse(random_plans.plan_text(seed))
