@@ -7,11 +7,18 @@
   would forbid a group from following each other through.
 - **When has a backlog failed to clear?** Taken as: a train that other trains have made more than
   `tolerance` late arrives after `clear-by`. The plan can set both. So long delays earlier in the
-  day lead to no cancellations if they're over by then.
+  day lead to no cancellations if they're over by then. With the default `clear-by`, that goes for
+  a whole Saturday that runs hours late. The alternative is a deadline for each day.
 - **How far does a cancellation reach?** Taken as one round trip: the service and its return
-  working. The train stays where it is and takes up its next service from there.
-- **Does alternating wait for a train that isn't there?** Taken as no. An order only decides between
-  trains that are at both ends of the shared track.
+  working. The train stays where it is and takes up its next service from there. So if a train works
+  A, B, C and D, `--cancel B` takes B and C, but adding `--cancel A` takes A and B, and C runs.
+  The alternative is for every named service to take its return working, which can strand a train.
+- **Does alternating wait for a train that isn't there?** Taken as: only for one that has been given
+  the section before the shared track. If that section is long, the track can stand empty: at 15 km,
+  a train loses 15 minutes to one that it wouldn't have delayed. The alternative is to wait only for
+  a train that has had to ask for the shared track.
+- **Are fewer cancellations worth a longer search?** Taken as yes, so they're chosen one at a time.
+  Choosing several at once is two or three times as quick, but can cancel a third more services.
 
 ## Rules that must always hold
 1. A signal section never holds two trains.

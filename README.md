@@ -15,7 +15,11 @@ causes, how the delays spread, and what to cancel if the backlog won't clear.
 To try suggestions along with your own `--cancel`, name every service in both lists, including the
 return workings.
 
-It exits with 1 for a mistake in the plan, and 2 for a wrong option or a file that it can't read.
+Each suggestion is found by trying the timetable many times over. That takes seconds for a few dozen
+cancellations, but minutes if a weekend needs hundreds.
+
+It exits with 1 for a mistake in the plan, 2 for a wrong option or a file that it can't read, and 3
+if it can't write the report.
 
 In the chart, time runs down the page. Here U waits at the end of the shared track until D is clear:
 
@@ -78,7 +82,7 @@ line once all of it is in, or that the run finishes. Those are tested.
 
 **Also proved:**
 - The interlocking refuses a section only if a safety rule forbids it, frees the sections behind a
-  tail, and moves every berth up when a train arrives.
+  tail, and moves every berth up when a train arrives. That it's asked at the right time is tested.
 - Canceling removes each named service and its return working, keeps the other services in order,
   and lists just those that went. A return working that's named along with its service takes
   nothing more. Each service that's left starts at the station where its train is.
@@ -93,6 +97,8 @@ the same passing order. It's greedy, so fewer might do.
 - Speed limits, acceleration, braking, and that every service arrives. An independent audit checks
   these on random plans, from where each train was in each second, and also that no lost time hides
   in the booked running time.
+- That a train is no slower than it has to be. On random lines, a clear run has to be within a few
+  seconds of the textbook's (src/textbook.tests), and the same however the gradients are split up.
 - Turns, changeovers, turnarounds and which train is blamed. On random plans, every run has to equal
   that of a slow, plain signaler (src/model.tests). How a restart's lost time is charged is tested
   by examples.
