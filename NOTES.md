@@ -1,25 +1,5 @@
 # Notes
 
-## Open questions about the spec
-- **What is "room to clear the far end"?** Taken as a berth of the train's own: whole signal
-  sections beyond the shared track, at least as long as the train, and behind the berths of the
-  trains ahead. Those trains may still have to run through it. Asking for empty track all the way
-  would forbid a group from following each other through.
-- **When has a backlog failed to clear?** Taken as: a train that other trains have made more than
-  `tolerance` late arrives after `clear-by`. The plan can set both. So long delays earlier in the
-  day lead to no cancellations if they're over by then. With the default `clear-by`, that goes for
-  a whole Saturday that runs hours late. The alternative is a deadline for each day.
-- **How far does a cancellation reach?** Taken as one round trip: the service and its return
-  working. The train stays where it is and takes up its next service from there. So if a train works
-  A, B, C and D, `--cancel B` takes B and C, but adding `--cancel A` takes A and B, and C runs.
-  The alternative is for every named service to take its return working, which can strand a train.
-- **Does alternating wait for a train that isn't there?** Taken as: only for one that has been given
-  the section before the shared track. If that section is long, the track can stand empty: at 15 km,
-  a train loses 15 minutes to one that it wouldn't have delayed. The alternative is to wait only for
-  a train that has had to ask for the shared track.
-- **Are fewer cancellations worth a longer search?** Taken as yes, so they're chosen one at a time.
-  Choosing several at once is two or three times as quick, but can cancel a third more services.
-
 ## Rules that must always hold
 1. A signal section never holds two trains.
 2. Opposing trains are never on the shared track together.
@@ -29,15 +9,25 @@
 5. No service runs without its train: a return working waits for the train to come in, and is
    canceled with the service that would have brought it.
 6. Every second of a delay has a cause, and the causes add up to the delay.
-7. The suggested cancellations do clear the backlog.
+7. The report never says that the backlog clears while a train that others have made too late
+   arrives after its own day's deadline.
+8. The suggested cancellations clear every day's backlog.
+9. No train is held for the turn of one that hasn't asked for the shared track, and every service
+   arrives.
 
 ## Other rules
 - Every train starts from rest at one station and stops at the other, with no calls between. The
   stations have a platform for every train, and a train has arrived when all of it is in.
 - A train leaves when it's ready, even ahead of a late one that's booked before it. Ties go to the
-  service that's written first, and the very first tie for the shared track goes to the down train.
+  service that's written first.
+- Room to clear the far end is a berth of the train's own: whole signal sections beyond the shared
+  track, at least as long as the train, and behind the berths of the trains ahead. Those trains may
+  still have to run through it.
 - A train asks for a section at the last moment that saves it from braking. It counts as waiting for
-  the shared track once it has been given the section before it.
+  the shared track from when it first asks for it until it's admitted. Under every order, a train
+  gives up its turn only to an opposing train that's waiting.
+- If both ends first ask in the same second, the down train asked first. So it takes a free track
+  even when it's the up train's turn.
 - A group is counted from the last change of direction, including trains that nobody waited for.
 - A speed limit holds until the tail has left it, and a gradient is averaged over the train. Rolling
   and air resistance aren't modeled separately. A driver brakes for the worst gradient within a
@@ -45,6 +35,10 @@
 - A plan is refused if a train couldn't start or stop on one of its gradients, or is too long ever
   to stand clear beyond the shared track.
 - A return working runs the other way, departs later and uses the same kind of train.
+- A cancellation reaches one round trip: the service and its return working. The train stays where
+  it is and takes up its next service from there. So if a train works A, B, C and D, `--cancel B`
+  takes B and C, but adding `--cancel A` takes A and B, and C runs.
+- Suggested cancellations are chosen one at a time, since fewer of them are worth a longer search.
 - Suggestions start from what `--cancel` has left, so a suggested service's return working is the
   next one that its train still has.
 - A train's last service may be canceled alone. The report then says where the train is left.
@@ -56,6 +50,17 @@
   opposing train whose turn it is, and the changeover. A wait for the first section is all charged
   to the train that left just before.
 - Time lost in getting back to speed is charged to whatever made the train brake.
-- The best order is one whose backlog clears, then the one with the least total delay, and then the
-  one with the smaller groups. Cancellations are suggested only for the order that's shown.
+- A service belongs to the day of its booked departure, however late it runs. Day 1 is everything
+  before 27:00, day 2 starts at 27:00, day 3 at 51:00, and so on. Only days with services count.
+- A day's deadline is its last booked departure, unless a `clear-by` replaces it. A `clear-by` is
+  for the day of the last service booked to depart at or before its time, or else for the first day.
+  A second for the same day is a mistake, whose message names the day even in a plan of one day.
+- Days and deadlines come from the plan as written. No cancellation changes them.
+- The backlog fails to clear if any train that others have made more than `tolerance` late arrives
+  after its own day's deadline. Long delays that are over by then lead to no cancellations.
+- The report names days only if the plan has several. It then gives, in order, each day that has a
+  backlog, and each day that fails or, if none does, every day's deadline.
+- The best order is one whose backlog clears on every day, then the one with the least total delay,
+  and then the one with the smaller groups. It and the suggestions are chosen once for the whole
+  plan. Cancellations are suggested only for the order that's shown.
 - A backlog that won't clear is an answer and not an error, so the exit code is 0.
