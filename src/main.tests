@@ -10,8 +10,10 @@ const meeting = """
 
 // Runs a test's commands on a machine where the file `plan` has the sample line and these
 // statements.
-fn with_plan(statements: Str, scene: fn()) {
-  scenarios.run(main, autostart: false, files: [("plan", "{plan_head}\n{statements}")], scene)
+fn with_plan(statements: Str, scene: fn()) { with_line(plan_head, statements, scene) }
+
+fn with_line(head: Str, statements: Str, scene: fn()) {
+  scenarios.run(main, autostart: false, files: [("plan", "{head}\n{statements}")], scene)
 }
 
 // Returns the part of the report that starts with this heading.
@@ -160,6 +162,74 @@ test "the planner's own cancellation takes the return working too" with scenario
     expect part_of("plan --cancel U --cancel D", "HOW").ends_with("No train delays another.")
     expect run_command("plan --cancel X")
       == CommandResult { exit_code: 2, stderr: "singletrack: there's no service X to cancel\n" }
+  })
+}
+
+// Another line, where the train takes 5m52s from end to end.
+const local_head = """
+  from Ash
+  to Bay
+  section A1 1200m 100km/h
+  section A2 1200m 100km/h
+  section S1 1500m 80km/h shared
+  section S2 1500m 80km/h shared
+  section B2 1200m 100km/h
+  section B1 1200m 100km/h
+  train local length=69m speed=120km/h accel=0.7m/s2 brake=0.7m/s2
+  """
+
+test "the shared track isn't kept for a train that's 15 km away" with scenarios {
+  timetable = """
+    service D1 down local 08:00
+    service U1 up local 08:18
+    service D2 down local 08:20
+    """
+
+  with_line(local_head.replace("B2 1200m 100km/h", "B2 15000m 60km/h"), timetable, () => {
+    expect part_of("plan --group 2", "PASSING") == """
+      PASSING ORDERS
+      Order        Late trains  Total delay  Worst  Backlog
+      alternating            0           0s     0s  none     <- best
+      groups of 2            0           0s     0s  none
+      """
+    expect part_of("plan --group 2", "DELAYS") == """
+      DELAYS (alternating)
+      Service  From  Booked    Left      Due       Arrived   Delay  Causes
+      D1       Ash   08:00:00  08:00:00  08:20:13  08:20:13     0s
+      U1       Bay   08:18:00  08:18:00  08:38:13  08:38:13     0s
+      D2       Ash   08:20:00  08:20:00  08:40:13  08:40:13     0s
+      """
+  })
+}
+
+test "a group goes ahead of a waiting train, and then gives way" with scenarios {
+  timetable = """
+    service D1 down local 08:00
+    service U1 up local 08:00:20
+    service D2 down local 08:01:30
+    service D3 down local 08:03
+    """
+
+  with_line(local_head, timetable, () => {
+    expect part_of("plan --group 2", "PASSING") == """
+      PASSING ORDERS
+      Order        Late trains  Total delay  Worst  Backlog
+      alternating            3       11m51s  4m38s  none
+      groups of 2            2        8m52s  4m38s  none     <- best
+      """
+    expect part_of("plan --group 2", "DELAYS") == """
+      DELAYS (groups of 2)
+      Service  From  Booked    Left      Due       Arrived   Delay  Causes
+      D1       Ash   08:00:00  08:00:00  08:05:52  08:05:52     0s
+      U1       Bay   08:00:20  08:00:20  08:06:12  08:10:26  4m14s   1m07s  opposing D1
+                                                                     2m37s  opposing D2
+                                                                       30s  changeover after D2
+      D2       Ash   08:01:30  08:01:30  08:07:22  08:07:22     0s
+      D3       Ash   08:03:00  08:03:00  08:08:52  08:13:30  4m38s     16s  following D2
+                                                                     1m05s  no room to clear behind D2
+                                                                     2m47s  opposing U1
+                                                                       30s  changeover after U1
+      """
   })
 }
 

@@ -38,6 +38,7 @@ data Model {
   now: Int = 0,
   trips: List<Trip> = [],
   departures: List<Event> = [],
+  requests: List<Event> = [],  // when each train first asked for the shared track
   admissions: List<Event> = [],
   clearances: List<Event> = [],
   runs: Map<Size, Run> = Map(),
@@ -47,7 +48,8 @@ pub fn runs(plan: Plan, roster: Roster, group: Int) -> List<Run> {
   blocks = [blocks_of(plan.line, :down), blocks_of(plan.line, :up)]
   var model = Model { plan, roster, group, blocks }
   while model.runs.size < roster.diagrams.sum(diagram => diagram.workings.size) {
-    for direction in Direction.all {
+    // Within a second, the down trains ask first.
+    for direction in [Direction.down, Direction.up] {
       model.depart(direction)
       for index in 0..model.trips.size {
         if model.trips[index].direction == direction { model.signal(index) }
@@ -123,6 +125,10 @@ fn Model.signal(edit self, index: Int) {
     section = @trips[index].given
     block = @blocks[Int(direction)].get(section) else return @trips[index].train.authorize(none)
     is_entering = block.is_shared and @trips[index].train.admitted is none
+    if is_entering and not @requests.any(event => event.service == service) {
+      @requests.push(Event { service, direction, time: @now })
+    }
+
     if @obstacle(@trips[index], is_entering) is some(cause) {
       return @trips[index].train.hold(cause)
     }
@@ -176,8 +182,9 @@ fn Model.last_to_take_room(self, trip: Trip) -> Size? {
 }
 
 fn Model.waiting_train(self, direction: Direction) -> Size? {
-  first_shared = @blocks[Int(direction)].find_where(block => block.is_shared)
-  @trips.first_where(trip => trip.direction == direction and trip.given == first_shared)?.service
+  @requests.first_where(request => {
+    request.direction == direction and not @admissions.any(each => each.service == request.service)
+  })?.service
 }
 
 fn Model.move(edit self) {

@@ -165,12 +165,20 @@ fn Simulation.request_section(edit self, direction: Direction, place: Size) -> C
 fn Simulation.reason_to_hold(self, direction: Direction, place: Size) -> Cause? {
   if @interlocking.refusal(direction, place) is some(refusal) { return cause_of(refusal) }
 
-  opposite = @interlocking.road(direction.opposite())
-  rival = opposite.holds.first_where(hold => hold.front == opposite.signals.entry)
-  if rival is some(hold) and @turns.must_yield(direction) { return :opposing(hold.service) }
+  if @turns.must_yield(direction) and @waiting_at_entry(direction.opposite()) is some(rival) {
+    return :opposing(rival)
+  }
 
   clearance = try @side(direction.opposite()).last_clearance
   if @now < clearance.time + @plan.changeover { :changeover(clearance.service) } else { none }
+}
+
+// Returns the service that has asked for the shared track, and hasn't been admitted yet.
+fn Simulation.waiting_at_entry(self, direction: Direction) -> Size? {
+  road = @interlocking.road(direction)
+  place = try road.holds.find_where(hold => hold.front == road.signals.entry)
+  train = @side(direction).running[place]
+  if train.is_held() { train.service } else { none }
 }
 
 fn cause_of(refusal: Refusal) -> Cause {

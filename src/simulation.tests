@@ -2,7 +2,7 @@ import ./audit
 import ./delays { Charge }
 import ./model
 import ./random_plans
-import ./samples { plan_with }
+import ./samples { plan_head, plan_with }
 
 fn runs_of(statements: Str, group: Group = 1) -> List<Run> {
   plan = plan_with(statements)
@@ -43,20 +43,50 @@ test "the changeover is kept in both directions" {
   expect runs[1].ledger.charges.last() == Charge { cause: :changeover(0), seconds: 30 }
 }
 
-// After A, it's U's turn. B asks for the shared track 100 s after it leaves, and U is given the
-// section before it 50 s after it leaves.
-test "a train gives way to one that's waiting, and not to one that's still on its way" {
-  (departure, is_waiting) = each(("08:00:45", true), ("08:00:55", false))
+// After A, it's U's turn. Each train is given the section before the shared track 50 s after it
+// leaves, and asks for the shared track 50 s later.
+test "a free track goes to the train that asks first, and a tie to the down train" {
+  (departure, is_up_first) =
+    each(("07:59:59", true), ("08:00:00", false), ("08:00:45", false), ("08:00:55", false))
   runs = runs_of("""
     service A down railcar 07:00
     service B down railcar 08:00
     service U up railcar {departure}
     """)
 
-  (first, second) = if is_waiting { (2, 1) } else { (1, 2) }
+  (first, second) = if is_up_first { (2, 1) } else { (1, 2) }
   expect runs.map(each => each.service) == [0, first, second]
   expect runs[1].delay == 0
   expect runs[2].causes() == [:opposing(first), :changeover(first)]
+}
+
+// B is kept from the shared track until F arrives and gives up its berth, at 08:07:19. It's U's
+// turn then, but U has to wait for a long changeover. It asks 100 s after it leaves.
+test "a train gives way to one that's waiting, and not to one that's still on its way" {
+  (departure, order) = each(("08:05:38", [0, 2, 1]), ("08:05:39", [0, 1, 2]))
+  runs = runs_of("""
+    train freight length=1100m speed=72km/h accel=0.5m/s2 brake=0.5m/s2
+    service F down freight 08:00
+    service B down railcar 08:04
+    service U up railcar {departure}
+    changeover 5min
+    """)
+
+  expect runs.map(each => each.service) == order
+}
+
+test "no train is held for a distant one, whatever the order" (meters: u16, lead: u8) {
+  (way, other_way, approach) = each(("down", "up", "B2"), ("up", "down", "A2"))
+  line = plan_head.replace("{approach} 1km", "{approach} {7000 + Int(meters) / 8}m")
+  plan = Plan.parse("""
+    {line}
+    service Earlier {each(way, other_way)} railcar 07:00
+    service Near {way} railcar 08:00 late={lead}s
+    service Far {other_way} railcar 08:00
+    """)
+
+  near = run(plan, plan.roster, each(1, 2)).runs[1]
+  expect near.service == 1 and near.delay == Int(lead)
 }
 
 test "a wait for a group is blamed on the train that will be last off the shared track" {

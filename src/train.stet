@@ -38,6 +38,9 @@ pub fn Train.hold(edit self, cause: Cause) {
   @held_by = cause
 }
 
+// Whether it has asked for its next section, and has yet to be given it.
+pub fn Train.is_held(self) -> Bool { @held_by is not none }
+
 // With no signal to stop at, the train may run into the far station.
 pub fn Train.authorize(edit self, signal: Int?) {
   @held_by = none
