@@ -233,6 +233,102 @@ test "a group goes ahead of a waiting train, and then gives way" with scenarios 
   })
 }
 
+test "a quiet second day doesn't hide the first day's backlog" with scenarios {
+  timetable = """
+    service D1 down local 08:00
+    service U1 up local 08:01
+    service D2 down local 32:00
+    tolerance 1min
+    """
+
+  with_line(local_head, timetable, () => {
+    expect part_of("plan --group 2", "PASSING") == """
+      PASSING ORDERS
+      Order        Late trains  Total delay  Worst  Backlog
+      alternating            1        2m04s  2m04s  day 1 overruns to 08:08:56  <- best
+      groups of 2            1        2m04s  2m04s  day 1 overruns to 08:08:56
+      """
+    expect part_of("plan --group 2", "SUGGESTED") == """
+      SUGGESTED CANCELLATIONS (alternating)
+      The backlog won't clear on day 1: 1 train arrives after 08:01:00 with over 1m00s of knock-on delay.
+        Cancel D1 (08:00 from Ash), which has no return working, so its train is left at Ash.
+      With 1 service canceled it clears, and the total delay goes from 2m04s to 0s.
+      """
+  })
+}
+
+test "each day that fails has a line, and one list clears them all" with scenarios {
+  timetable = """
+    service D1 down local 26:59
+    service U1 up local 26:59:59
+    service D2 down local 56:00
+    service U2 up local 56:01
+    tolerance 1min
+    """
+
+  with_line(local_head, timetable, () => {
+    expect part_of("plan --group 2", "PASSING") == """
+      PASSING ORDERS
+      Order        Late trains  Total delay  Worst  Backlog
+      alternating            2        4m09s  2m05s  day 1 overruns to 27:07:56, day 3 overruns to 56:08:56  <- best
+      groups of 2            2        4m09s  2m05s  day 1 overruns to 27:07:56, day 3 overruns to 56:08:56
+      """
+    expect part_of("plan --group 2", "SUGGESTED") == """
+      SUGGESTED CANCELLATIONS (alternating)
+      The backlog won't clear on day 1: 1 train arrives after 26:59:59 with over 1m00s of knock-on delay.
+      The backlog won't clear on day 3: 1 train arrives after 56:01:00 with over 1m00s of knock-on delay.
+        Cancel D1 (26:59 from Ash), which has no return working, so its train is left at Ash.
+        Cancel D2 (56:00 from Ash), which has no return working, so its train is left at Ash.
+      With 2 services canceled it clears, and the total delay goes from 4m09s to 0s.
+      """
+  })
+}
+
+test "a cancellation doesn't move its day's deadline" with scenarios {
+  timetable = """
+    service D1 down local 26:59
+    service U1 up local 27:00
+    service D2 down local 28:00
+    tolerance 1min
+    """
+
+  with_line(local_head, timetable, () => {
+    expect part_of("plan --group 2 --cancel D2", "PASSING") == """
+      PASSING ORDERS
+      Order        Late trains  Total delay  Worst  Backlog
+      alternating            1        2m04s  2m04s  day 2 clears at 27:07:56  <- best
+      groups of 2            1        2m04s  2m04s  day 2 clears at 27:07:56
+      """
+    expect part_of("plan --group 2 --cancel D2", "SUGGESTED") == """
+      SUGGESTED CANCELLATIONS (alternating)
+      None, since no train arrives after its day's deadline (26:59:00, 28:00:00) with over 1m00s of knock-on delay.
+      """
+    expect part_of("plan --cancel U1 --cancel D2", "SUGGESTED").contains("(26:59:00, 28:00:00)")
+  })
+}
+
+test "a plan of one day doesn't name it, even if it isn't day 1" with scenarios {
+  timetable = """
+    service D1 down local 32:00
+    service U1 up local 32:01
+    tolerance 1min
+    clear-by 60:00
+    """
+
+  with_line(local_head, timetable, () => {
+    expect part_of("plan --group 2", "PASSING") == """
+      PASSING ORDERS
+      Order        Late trains  Total delay  Worst  Backlog
+      alternating            1        2m04s  2m04s  clears at 32:08:56  <- best
+      groups of 2            1        2m04s  2m04s  clears at 32:08:56
+      """
+    expect part_of("plan --group 2", "SUGGESTED") == """
+      SUGGESTED CANCELLATIONS (alternating)
+      None, since no train arrives after 60:00:00 with over 1m00s of knock-on delay.
+      """
+  })
+}
+
 test "a mistake is reported with its own exit code, and no report" with scenarios {
   with_plan("service D down tram 08:00", () => {
     expect run_command("plan")

@@ -1,4 +1,5 @@
 // A plan whose parts are known to fit together, so that every service in it can be run.
+import ./days
 import ./draft { Draft, Mistake, Numbered, ServiceEntry }
 import ./interlocking
 import ./motion
@@ -21,7 +22,10 @@ pub data Service {
   late_start: Seconds,
 }
 
-// Everywhere else, a service is known by its index in `services`.
+pub fn Service.day(self) -> Int { days.day_of(@departure) }
+
+// Everywhere else, a service is known by its index in `services`. A cancellation changes only the
+// roster, so it can't move a deadline.
 pub data Plan {
   line: Line,
   services: List<Service>,
@@ -29,7 +33,7 @@ pub data Plan {
   turnaround: Seconds,
   changeover: Seconds,
   tolerance: Seconds,
-  clear_by: Int,
+  deadlines: Map<Int, Int>,  // for each day that has services, in order
 }
 
 const default_turnaround = 5 * 60
@@ -40,7 +44,7 @@ pub fn Plan.parse(text: Str) -> Plan {
   given = Draft.parse(text)
   line = line_of(given)
   services = services_of(given, line)
-  last_departure = services.map(service => service.departure).max() else fail lacks("a service")
+  if services.is_empty() { fail lacks("a service") }
   Plan {
     line,
     services,
@@ -48,13 +52,19 @@ pub fn Plan.parse(text: Str) -> Plan {
     turnaround: given.turnaround else default_turnaround,
     changeover: given.changeover else default_changeover,
     tolerance: given.tolerance else default_tolerance,
-    clear_by: given.clear_by else last_departure,
+    deadlines: deadlines_of(services.map(service => service.departure), given.clear_by),
   }
 }
 
 pub fn Plan.find_service(self, name: Str) -> Size? {
   @services.find_where(service => service.name == name)
 }
+
+pub fn Plan.deadline(self, day: Int) -> Int {
+  @deadlines.get(day) else panic("a service's day has no deadline")
+}
+
+pub fn Plan.has_several_days(self) -> Bool { @deadlines.size > 1 }
 
 fn lacks(what: Str) -> Mistake {
   Mistake { line_number: none, message: "the plan needs {what}" }
@@ -155,6 +165,12 @@ fn journey_of(entry: Numbered<ServiceEntry>, line: Line, stock: Stock) -> Journe
 
     fail blame(entry, "{train} couldn't {action} at {units.distance_text(place)}")
   }
+}
+
+fn deadlines_of(departures: [Int], clear_by: Seconds?) -> Map<Int, Int> {
+  var deadlines = days.last_departures(departures)
+  if clear_by is some(time) { deadlines[days.day_to_clear(departures, time)] = time }
+  deadlines
 }
 
 // Returns each service's return working.

@@ -6,7 +6,7 @@ test "a service is booked for its normal running time, unless its arrival is giv
   plan = plan_with("{round_trip} arrives=08:30\nlimit 2km 3km 20km/h")
   expect (plan.services[0].arrival - units.clock("08:06:30")).abs() <= 1
   expect plan.services[1].arrival == units.clock("08:30")
-  expect plan.clear_by == units.clock("08:20")
+  expect plan.deadline(1) == units.clock("08:20")
 }
 
 test "the normal running time allows for gradients" {
@@ -16,7 +16,7 @@ test "the normal running time allows for gradients" {
 }
 
 test "the deadline is the last departure, wherever it's written" {
-  expect plan_with("{round_trip}\nservice X up railcar 07:00").clear_by == units.clock("08:20")
+  expect plan_with("{round_trip}\nservice X up railcar 07:00").deadline(1) == units.clock("08:20")
 }
 
 test "return workings are chained into diagrams, in whatever order they're written" {

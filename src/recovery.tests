@@ -51,7 +51,7 @@ fn check_suggestions(seed: u32) {
     held = run.ledger.charges.filter(
       charge => charge.cause is not :late_start | :speed_limits | :schedule
     )
-    if run.arrived() > plan.clear_by and run.delay > plan.tolerance {
+    if run.arrived() > plan.deadline(1) and run.delay > plan.tolerance {
       expect held.sum(charge => charge.seconds) <= plan.tolerance
     }
   }

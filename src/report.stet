@@ -42,9 +42,16 @@ pub fn comparison(plan: Plan, outcomes: [Outcome]) -> Text {
 }
 
 fn backlog_text(plan: Plan, outcome: Outcome) -> Text {
-  time = backlog.last_arrival(plan, outcome) else return "none"
-  verdict = if backlog.clears(plan, outcome) { "clears at" } else { "overruns to" }
-  "{verdict} {clock_text(time)}"
+  verdicts = plan.deadlines.keys().filter_map(day => verdict_on(plan, outcome, day))
+  if verdicts.is_empty() { "none" } else { verdicts.join(", ") }
+}
+
+// Returns none for a day that has no backlog.
+fn verdict_on(plan: Plan, outcome: Outcome, day: Int) -> Text? {
+  time = try backlog.last_arrival(plan, outcome, day)
+  label = if plan.has_several_days() { "day {day} " } else { "" }
+  is_cleared = backlog.overdue_count(plan, outcome, day) == 0
+  "{label}{if is_cleared { "clears at" } else { "overruns to" }} {clock_text(time)}"
 }
 
 pub fn delay_table(plan: Plan, outcome: Outcome) -> Text {
@@ -92,19 +99,35 @@ fn cause_text(plan: Plan, cause: Cause) -> Text {
 // `outcome` is the timetable as it stands, and `proposal` is with the suggested cancellations.
 pub fn suggestions(plan: Plan, outcome: Outcome, proposal: Proposal) -> Text {
   heading = "SUGGESTED CANCELLATIONS ({order_name(outcome.group)})\n"
-  too_late =
-    "after {clock_text(plan.clear_by)} with over {span_text(plan.tolerance)} of knock-on delay"
   if proposal.cancellations.is_empty() {
-    return heading + "None, since no train arrives {too_late}.\n"
+    times = plan.deadlines.values().map(time => clock_text(time)).join(", ")
+    deadline = if plan.has_several_days() { "its day's deadline ({times})" } else { times }
+    return heading + "None, since no train arrives {too_late(plan, deadline)}.\n"
   }
 
-  overdue = outcome.runs.count(run => backlog.is_overdue(plan, run))
   canceled = proposal.canceled_count().with_noun("service", "services")
   (before, after) = (span_text(outcome.total_delay()), span_text(proposal.outcome.total_delay()))
   heading
-    + "The backlog won't clear: {overdue.with_noun("train arrives", "trains arrive")} {too_late}.\n"
+    + failing_days(plan, outcome)
     + cancellation_list(plan, proposal.cancellations)
     + "With {canceled} canceled it clears, and the total delay goes from {before} to {after}.\n"
+}
+
+fn failing_days(plan: Plan, outcome: Outcome) -> Text {
+  var text = ""
+  for day, deadline in plan.deadlines {
+    overdue = backlog.overdue_count(plan, outcome, day)
+    if overdue == 0 { continue }
+    label = if plan.has_several_days() { " on day {day}" } else { "" }
+    trains = overdue.with_noun("train arrives", "trains arrive")
+    text.add("The backlog won't clear{label}: {trains} {too_late(plan, clock_text(deadline))}.\n")
+  }
+
+  text
+}
+
+fn too_late(plan: Plan, deadline: Str) -> Text {
+  "after {deadline} with over {span_text(plan.tolerance)} of knock-on delay"
 }
 
 fn cancellation_list(plan: Plan, cancellations: [Cancellation]) -> Text {
