@@ -31,7 +31,7 @@ pub data Draft {
   turnaround: Seconds? = none,
   changeover: Seconds? = none,
   tolerance: Seconds? = none,
-  clear_by: Seconds? = none,
+  clear_by: List<Numbered<Seconds>> = [],
 }
 
 table Keyword | word: Str    | operands: Str {
@@ -103,7 +103,7 @@ fn Draft.add(edit self, edit statement: Statement) {
     :turnaround => statement.set_once(edit @turnaround, rest => units.span(rest.next()))
     :changeover => statement.set_once(edit @changeover, rest => units.span(rest.next()))
     :tolerance => statement.set_once(edit @tolerance, rest => units.span(rest.next()))
-    :clear_by => statement.set_once(edit @clear_by, rest => units.clock(rest.next()))
+    :clear_by => @clear_by.push(Numbered { line_number, value: units.clock(statement.next()) })
   }
 }
 

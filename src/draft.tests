@@ -36,7 +36,7 @@ test "each kind of statement is read" {
     late_start: 120,
   }
 
-  expect draft.clear_by == 36_000
+  expect draft.clear_by == [Numbered { line_number: 8, value: 36_000 }]
 }
 
 test "a mistake is reported with its line" {

@@ -329,6 +329,48 @@ test "a plan of one day doesn't name it, even if it isn't day 1" with scenarios 
   })
 }
 
+test "one day's backlog can clear while another's overruns" with scenarios {
+  timetable = """
+    service D1 down local 08:00
+    service U1 up local 08:01
+    service D2 down local 32:00
+    service U2 up local 32:01
+    service D3 down local 34:00
+    tolerance 1min
+    clear-by 32:05
+    clear-by 29:00
+    """
+
+  with_line(local_head, timetable, () => {
+    expect part_of("plan --group 2", "PASSING") == """
+      PASSING ORDERS
+      Order        Late trains  Total delay  Worst  Backlog
+      alternating            2        4m08s  2m04s  day 1 clears at 08:08:56, day 2 overruns to 32:08:56  <- best
+      groups of 2            2        4m08s  2m04s  day 1 clears at 08:08:56, day 2 overruns to 32:08:56
+      """
+    expect part_of("plan --group 2", "SUGGESTED") == """
+      SUGGESTED CANCELLATIONS (alternating)
+      The backlog won't clear on day 2: 1 train arrives after 32:05:00 with over 1m00s of knock-on delay.
+        Cancel D2 (32:00 from Ash), which has no return working, so its train is left at Ash.
+      With 1 service canceled it clears, and the total delay goes from 4m08s to 2m04s.
+      """
+  })
+}
+
+test "a day can't have two deadlines" with scenarios {
+  timetable = """
+    service D1 down local 08:00
+    service D2 down local 32:00
+    clear-by 07:00
+    clear-by 31:59
+    """
+
+  with_line(local_head, timetable, () => {
+    stderr = "singletrack: plan:13: 'clear-by' is given twice for day 1\n"
+    expect run_command("plan") == CommandResult { exit_code: 1, stderr }
+  })
+}
+
 test "a mistake is reported with its own exit code, and no report" with scenarios {
   with_plan("service D down tram 08:00", () => {
     expect run_command("plan")

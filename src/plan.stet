@@ -167,9 +167,15 @@ fn journey_of(entry: Numbered<ServiceEntry>, line: Line, stock: Stock) -> Journe
   }
 }
 
-fn deadlines_of(departures: [Int], clear_by: Seconds?) -> Map<Int, Int> {
-  var deadlines = days.last_departures(departures)
-  if clear_by is some(time) { deadlines[days.day_to_clear(departures, time)] = time }
+fn deadlines_of(departures: [Int], clear_by: [Numbered<Seconds>]) -> Map<Int, Int> {
+  var deadlines = days.last_departures(departures), replaced = Set<Int>()
+  for entry in clear_by {
+    day = days.day_to_clear(departures, entry.value)
+    if replaced.has(day) { fail blame(entry, "'clear-by' is given twice for day {day}") }
+    replaced.add(day)
+    deadlines[day] = entry.value
+  }
+
   deadlines
 }
 

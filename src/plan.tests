@@ -19,6 +19,34 @@ test "the deadline is the last departure, wherever it's written" {
   expect plan_with("{round_trip}\nservice X up railcar 07:00").deadline(1) == units.clock("08:20")
 }
 
+const two_days = "service E down railcar 56:00\nservice D down railcar 08:00"
+
+test "each day may have a clear-by, wherever it's written" {
+  (before, after, expected) = each(
+    ("", "", "08:00 56:00"),
+    ("clear-by 55:59", "", "55:59 56:00"),
+    ("clear-by 07:00", "clear-by 56:00", "07:00 56:00"),
+    ("clear-by 99:00", "clear-by 30:00", "30:00 99:00"),
+  )
+
+  deadlines = plan_with("{before}\n{two_days}\n{after}").deadlines
+  expect deadlines.keys() == [1, 3]
+  expect deadlines.values().map(time => units.minute_text(time)).join(" ") == expected
+}
+
+test "a second clear-by for a day is a mistake on its line" {
+  (services, first, second, day) = each(
+    (two_days, "07:00", "55:59", 1),
+    (two_days, "99:00", "56:00", 3),
+    (round_trip, "08:20", "08:20", 1),
+  )
+
+  expect plan_with("{services}\nclear-by {first}\nclear-by {second}") fails Mistake {
+    line_number: 13,
+    message: "'clear-by' is given twice for day {day}",
+  }
+}
+
 test "return workings are chained into diagrams, in whatever order they're written" {
   plan =
     plan_with("service E down railcar 09:00\n{round_trip} returns=E\nservice X up railcar 07:00")
