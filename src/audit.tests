@@ -67,7 +67,8 @@ pub fn check_rules(plan: Plan, roster: Roster, outcome: Outcome) {
 fn check_sections(line: Line, traces: [Trace]) {
   sections = List.filled_by(line.sections.size, index => sections_extent(line, index, index + 1))
   single = sections_extent(line, line.shared_from, line.shared_to)
-  for time in 0..=(traces.map(each => each.run.arrived()).max() else 0) {
+  start = traces.map(each => each.run.departed).min() else 0
+  for time in start..=(traces.map(each => each.run.arrived()).max() else 0) {
     out = traces.filter(each => each.run.departed < time <= each.run.arrived())
     for index, section in sections {
       inside = out.filter(each => each.touches(time, section))

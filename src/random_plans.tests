@@ -1,9 +1,11 @@
 // Makes up small, crowded plans, with ties, tiny sections, long trains and abrupt gradients.
 import random { Rng }
+import ./units { minute_text }
 
 fn pick(edit rng: Rng, choices: [Int]) -> Int { choices[rng.below(choices.size)] }
 
-pub fn plan_text(seed: u32) -> Text {
+// The services are booked in the 40 minutes from `start`.
+pub fn plan_text(seed: u32, start: Int = 0) -> Text {
   var rng = random.new(seed), lines: List<Text> = ["from Ash", "to Bay"], lengths = [0, 0, 0]
   for part, track in ["", "shared", ""] {
     for _ in 0..=rng.below(4) {
@@ -33,7 +35,7 @@ pub fn plan_text(seed: u32) -> Text {
     lines.push("train K{kind} length={length}m speed=160km/h {rates} power={1 + rng.below(12)}kW/t")
   }
 
-  for diagram in 0..=rng.below(5) { lines.append(diagram_lines(edit rng, diagram)) }
+  for diagram in 0..=rng.below(5) { lines.append(diagram_lines(edit rng, diagram, start)) }
   for setting in ["turnaround", "changeover", "tolerance"] {
     lines.push("{setting} {pick(edit rng, [0, 40, 200])}s")
   }
@@ -41,15 +43,15 @@ pub fn plan_text(seed: u32) -> Text {
   lines.join("\n")
 }
 
-fn diagram_lines(edit rng: Rng, diagram: Int) -> List<Text> {
+fn diagram_lines(edit rng: Rng, diagram: Int, start: Int = 0) -> List<Text> {
   (kind, first_way, last) = (rng.below(2), rng.below(2), rng.below(4))
   var lines = List<Text>(), minute = rng.below(4)
   for leg in 0..=last {
     direction = if (first_way + leg) % 2 == 0 { "down" } else { "up" }
-    var line = "service T{diagram}.{leg} {direction} K{kind} 00:{minute.zero_pad(2)}"
+    var line = "service T{diagram}.{leg} {direction} K{kind} {minute_text(start + minute * 60)}"
     if rng.chance(0.2) { line.add(" late={rng.below(600)}s") }
     if rng.chance(0.3) {
-      line.add(" arrives=00:{(minute + 1 + rng.below(15)).zero_pad(2)}")
+      line.add(" arrives={minute_text(start + (minute + 1 + rng.below(15)) * 60)}")
     }
 
     if leg < last { line.add(" returns=T{diagram}.{leg + 1}") }

@@ -29,13 +29,20 @@ test "on any plan, what's left can be run, and nobody is held too long at the en
   check_suggestions(seed)
 }
 
+const second_day = 27 * 3600
+
+test "the suggestions clear both days of a plan that runs past 27:00" (seed: u32) {
+  set_time_limit(120s)
+  check_suggestions(seed, start: second_day - 10 * 60)
+}
+
 // In the first three plans, one for each passing order, two of the first choices are needless.
 test "every needless cancellation is taken back" {
   check_suggestions(each(180, 661, 1976, 28, 143))
 }
 
-fn check_suggestions(seed: u32) {
-  plan = Plan.parse(random_plans.plan_text(seed))
+fn check_suggestions(seed: u32, start: Int = 0) {
+  plan = Plan.parse(random_plans.plan_text(seed, start))
   group = 1 + Int(seed) % 3
   proposal = suggest(plan, group)
 
@@ -47,11 +54,14 @@ fn check_suggestions(seed: u32) {
   expect rerun.runs.size == plan.services.size - proposal.canceled_count()
   audit.check_rules(plan, remaining, rerun)
 
+  departures = plan.services.map(service => service.departure)
   for run in rerun.runs {
+    its_day =
+      departures.filter(time => (time < second_day) == (departures[run.service] < second_day))
     held = run.ledger.charges.filter(
       charge => charge.cause is not :late_start | :speed_limits | :schedule
     )
-    if run.arrived() > plan.deadline(1) and run.delay > plan.tolerance {
+    if its_day.all(time => run.arrived() > time) and run.delay > plan.tolerance {
       expect held.sum(charge => charge.seconds) <= plan.tolerance
     }
   }
