@@ -5,10 +5,21 @@ const day_length = 24 * 3600
 // A day runs on until 03:00, so that it keeps its last trains.
 const night_length = 3 * 3600
 
-pub fn day_of(departure: Int) -> Int { max(departure - night_length, 0) / day_length + 1 }
+pub fn day_of(departure: Int) -> Int {
+  // Day 1 is everything before 27:00, and each later day is the next 24 hours.
+  claim result >= 1 and departure < (27 + 24 * (result - 1)) * 3600
+  claim result == 1 or departure >= (27 + 24 * (result - 2)) * 3600
+
+  if departure < night_length { 1 } else { (departure - night_length) / day_length + 1 }
+}
 
 // Returns the last departure of each day that has one, with the days in order.
 pub fn last_departures(departures: [Int]) -> Map<Int, Int> {
+  claim every day, last in result { departures.has(last) and day_of(last) == day }
+  claim every departure in departures {
+    result.get(day_of(departure)) is some(last) and departure <= last
+  }
+
   var latest = Map<Int, Int>()
   for departure in departures.sorted() { latest[day_of(departure)] = departure }
   latest
@@ -16,6 +27,16 @@ pub fn last_departures(departures: [Int]) -> Map<Int, Int> {
 
 // Returns the day that a `clear-by` at this time is for.
 pub fn day_to_clear(departures: [Int], time: Int) -> Int {
+  // It's the latest day that has begun its services, or else the first.
+  claim any departure in departures {
+    day_of(departure) == result
+      and (departure <= time or every other in departures { departure <= other })
+  }
+
+  claim every departure in departures {
+    if day_of(departure) > result { time < departure }
+  }
+
   first = departures.min() else panic("a plan has no services")
   day_of(departures.filter(departure => departure <= time).max() else first)
 }

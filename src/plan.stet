@@ -22,8 +22,6 @@ pub data Service {
   late_start: Seconds,
 }
 
-pub fn Service.day(self) -> Int { days.day_of(@departure) }
-
 // Everywhere else, a service is known by its index in `services`. A cancellation changes only the
 // roster, so it can't move a deadline.
 pub data Plan {
@@ -59,6 +57,8 @@ pub fn Plan.parse(text: Str) -> Plan {
 pub fn Plan.find_service(self, name: Str) -> Size? {
   @services.find_where(service => service.name == name)
 }
+
+pub fn Plan.day_of(self, service: Size) -> Int { days.day_of(@services[service].departure) }
 
 pub fn Plan.deadline(self, day: Int) -> Int {
   @deadlines.get(day) else panic("a service's day has no deadline")
@@ -168,8 +168,43 @@ fn journey_of(entry: Numbered<ServiceEntry>, line: Line, stock: Stock) -> Journe
 }
 
 fn deadlines_of(departures: [Int], clear_by: [Numbered<Seconds>]) -> Map<Int, Int> {
+  // It's refused just if two are for the same day.
+  claim succeeds == every index, entry in clear_by {
+    every earlier in clear_by[..index] {
+      days.day_to_clear(departures, earlier.value) != days.day_to_clear(departures, entry.value)
+    }
+  }
+
+  // Each clear-by sets its day's deadline, and the other days keep their last departures.
+  claim if succeeds {
+    every entry in clear_by {
+      result.get(days.day_to_clear(departures, entry.value)) == entry.value
+    }
+  }
+
+  claim if succeeds {
+    every day: Int {
+      result.get(day) == days.last_departures(departures).get(day)
+        or any entry in clear_by { days.day_to_clear(departures, entry.value) == day }
+    }
+  }
+
+  // No day's backlog is let off because a later day is quiet.
+  claim if succeeds {
+    every day, deadline in result {
+      every departure in departures {
+        if days.day_of(departure) > day { deadline < departure }
+      }
+    }
+  }
+
   var deadlines = days.last_departures(departures), replaced = Set<Int>()
-  for entry in clear_by {
+  for index, entry in clear_by {
+    invariant every day: Int {
+      replaced.has(day)
+        == any earlier in clear_by[..index] { days.day_to_clear(departures, earlier.value) == day }
+    }
+
     day = days.day_to_clear(departures, entry.value)
     if replaced.has(day) { fail blame(entry, "'clear-by' is given twice for day {day}") }
     replaced.add(day)

@@ -99,7 +99,7 @@ fn cause_text(plan: Plan, cause: Cause) -> Text {
 // `outcome` is the timetable as it stands, and `proposal` is with the suggested cancellations.
 pub fn suggestions(plan: Plan, outcome: Outcome, proposal: Proposal) -> Text {
   heading = "SUGGESTED CANCELLATIONS ({order_name(outcome.group)})\n"
-  if proposal.cancellations.is_empty() {
+  if backlog.clears(plan, outcome) {
     times = plan.deadlines.values().map(time => clock_text(time)).join(", ")
     deadline = if plan.has_several_days() { "its day's deadline ({times})" } else { times }
     return heading + "None, since no train arrives {too_late(plan, deadline)}.\n"

@@ -161,8 +161,24 @@ fn Simulation.request_section(edit self, direction: Direction, place: Size) -> C
   none
 }
 
+spec fn Simulation.is_held_at_entry(self, direction: Direction, service: Size) -> Bool {
+  signals = @interlocking.road(direction).signals
+  any train in @trains(direction) {
+    train.service == service
+      and train.is_held()
+      and train.motion.stop() == signals.positions[signals.entry]
+  }
+}
+
 // Why a train can't have the shared track yet. Of several reasons, a safety rule comes first.
 fn Simulation.reason_to_hold(self, direction: Direction, place: Size) -> Cause? {
+  require place < @interlocking.road(direction).holds.size
+
+  // Safety aside, a train is only held for one that has been refused the shared track.
+  claim if result is some(:opposing(rival)) and @interlocking.refusal(direction, place) is none {
+    @is_held_at_entry(direction.opposite(), rival)
+  }
+
   if @interlocking.refusal(direction, place) is some(refusal) { return cause_of(refusal) }
 
   if @turns.must_yield(direction) and @waiting_at_entry(direction.opposite()) is some(rival) {
