@@ -21,6 +21,9 @@ cancellations, but minutes if a weekend needs hundreds.
 It exits with 1 for a mistake in the plan, 2 for a wrong option or a file that it can't read, and 3
 if it can't write the report.
 
+A train asks for the shared track at the last moment that saves it from braking, and counts as
+waiting from then on. Under every order, a train gives up its turn only to one that's waiting.
+
 In the chart, time runs down the page. Here U waits at the end of the shared track until D is clear:
 
                  A1  A2   S1    S2  B2  B1
@@ -63,7 +66,21 @@ A plan has one statement on each line, and `#` starts a comment. Distances are m
     turnaround 5min  # the least time between an arrival and its return working
     changeover 30s   # from a train clearing the shared track until an opposing one is admitted
     tolerance 10min  # the delay from other trains that counts as a backlog
-    clear-by 33:00   # when the backlog has to be gone; by default, the last booked departure
+    clear-by 33:00   # when a day's backlog has to be gone; by default, its last booked departure
+
+## Days and deadlines
+
+A service belongs to the day of its booked departure, however late it runs. Day 1 is everything
+before 27:00, day 2 starts at 27:00, day 3 at 51:00, and so on. Only days with services count. The
+backlog fails to clear if any train that others have made more than `tolerance` late arrives after
+its own day's deadline. If a plan has several days, the report names them:
+
+    day 1 clears at 08:08:56, day 2 overruns to 32:08:56
+
+A day's deadline is its last booked departure, unless a `clear-by` replaces it. No cancellation
+changes it. You can give one `clear-by` for each day, in any order. It's for the day of the last
+service booked to depart at or before its time, or for the first day if there's none. So a deadline
+can't reach the next day's first departure: a `clear-by` that late is for that later day.
 
 ## What's proved, and what isn't
 
@@ -86,12 +103,17 @@ line once all of it is in, or that the run finishes. Those are tested.
 - Canceling removes each named service and its return working, keeps the other services in order,
   and lists just those that went. A return working that's named along with its service takes
   nothing more. Each service that's left starts at the station where its train is.
-- Given the delays and their causes, a backlog is said to clear just if no train that others have
-  made more than `tolerance` late arrives after `clear-by`.
+- Given the booked departures, each one's day and each day's deadline are as described above, and a
+  `clear-by` is refused just if its day already has one.
+- Given the deadlines, the delays and their causes, the backlog of the plan, or of one day, is judged
+  to clear just if none of its trains that others have made more than `tolerance` late arrives after
+  its own day's deadline. Putting that verdict into words is only tested.
+- A train gives up its turn only to an opposing one that's marked as held for the shared track. That
+  it's marked just from when it asks until it's admitted is tested.
 
 **Checked on every run:** a delay's causes add up to the delay, though what's left over goes to the
-booked running time. The search for cancellations only ends at a run that clears the backlog under
-the same passing order. It's greedy, so fewer might do.
+booked running time. The search for cancellations only ends at a run that clears every day's backlog
+under the same passing order. It's greedy, so fewer might do.
 
 **Only tested:**
 - Speed limits, acceleration, braking, and that every service arrives. An independent audit checks
@@ -103,5 +125,6 @@ the same passing order. It's greedy, so fewer might do.
   that of a slow, plain signaler (src/model.tests). How a restart's lost time is charged is tested
   by examples.
 - That canceling the suggested services gives the run that the search found.
+- That no cancellation changes a deadline.
 - The plan reader, including which service returns as which, the choice of the best order, and the
   report.
