@@ -16,7 +16,7 @@ To try suggestions along with your own `--cancel`, name every service in both li
 return workings.
 
 Each suggestion is found by trying the timetable many times over. That takes seconds for a few dozen
-cancellations, but minutes if a weekend needs hundreds.
+cancellations, but minutes if a weekend needs hundreds, or if more than ten or so days won't clear.
 
 It exits with 1 for a mistake in the plan, 2 for a wrong option or a file that it can't read, and 3
 if it can't write the report.
@@ -105,9 +105,9 @@ line once all of it is in, or that the run finishes. Those are tested.
   nothing more. Each service that's left starts at the station where its train is.
 - Given the booked departures, each one's day and each day's deadline are as described above, and a
   `clear-by` is refused just if its day already has one.
-- Given the deadlines, the delays and their causes, the backlog of the plan, or of one day, is judged
-  to clear just if none of its trains that others have made more than `tolerance` late arrives after
-  its own day's deadline. Putting that verdict into words is only tested.
+- Given the deadlines, the delays and their causes, the backlog of the plan, or of one day, is
+  judged to clear just if none of its trains that others have made more than `tolerance` late
+  arrives after its own day's deadline. Putting that verdict into words is only tested.
 - A train gives up its turn only to an opposing one that's marked as held for the shared track. That
   it's marked just from when it asks until it's admitted is tested.
 
