@@ -1,5 +1,10 @@
 # Notes
 
+## Open questions about the spec
+- **Under `gap`, may a day's first or last service go if another like it is booked for the same
+  second?** Taken as yes, since the other runs both "at or before" and "at or after" it. One of them
+  always stays. The alternative is to keep both.
+
 ## Rules that must always hold
 1. A signal section never holds two trains.
 2. Opposing trains are never on the shared track together.
@@ -11,9 +16,10 @@
 6. Every second of a delay has a cause, and the causes add up to the delay.
 7. The report never says that the backlog clears while a train that others have made too late
    arrives after its own day's deadline.
-8. The suggested cancellations clear every day's backlog.
+8. Whenever cancellations are suggested, they clear every day's backlog.
 9. No train is held for the turn of one that hasn't asked for the shared track, and every service
    arrives.
+10. No report shows or suggests cancellations that break a commitment.
 
 ## Other rules
 - Every train starts from rest at one station and stops at the other, with no calls between. The
@@ -41,7 +47,17 @@
 - Suggested cancellations are chosen one at a time, since fewer of them are worth a longer search.
 - Suggestions start from what `--cancel` has left, so a suggested service's return working is the
   next one that its train still has.
-- A train's last service may be canceled alone. The report then says where the train is left.
+- A train's last service may be canceled alone, unless a commitment forbids it. The report then says
+  where the train is left.
+- Commitments (`keep`, `gap` and `balance`) are judged against the plan as written, on all that
+  `--cancel` and the suggestions take together, return workings included.
+- A `gap` or a `balance` may name a kind of train that has no services. It then forbids nothing.
+- A `--cancel` of an unknown service is reported ahead of a broken commitment.
+- No suggested cancellation is needless: put any one back, with its return working, and some day
+  fails.
+- If a commitment forbids canceling a train that's in the way, the search tries the service that
+  brings its train, which takes it as a return working. It gives up only when no such train can be
+  removed either way, and no one allowed cancellation of any service would clear every day.
 - Delay is measured on arrival. Slack in the booked running time is the only negative cause, and
   includes any second that's gained by rounding. An early train doesn't reduce the total delay, and
   a canceled one doesn't add to it.
@@ -62,5 +78,8 @@
   backlog, and each day that fails or, if none does, every day's deadline.
 - The best order is one whose backlog clears on every day, then the one with the least total delay,
   and then the one with the smaller groups. It and the suggestions are chosen once for the whole
-  plan. Cancellations are suggested only for the order that's shown.
+  plan. Cancellations are listed only for the order that's shown.
+- If the plan has a commitment and no compared order clears, cancellations are sought under each,
+  even with `--show`. If any are found, the best order is instead the one whose suggestions cancel
+  the fewest services, then leave the least total delay, and then the one with the smaller groups.
 - A backlog that won't clear is an answer and not an error, so the exit code is 0.
