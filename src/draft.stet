@@ -20,6 +20,11 @@ pub data ServiceEntry {
   late_start: Seconds,
 }
 
+pub type Promise = keep | gap(Seconds) | balance
+
+// `name` is a service's for `keep`, and otherwise a kind of train's.
+pub data CommitmentEntry { keyword: Text, name: Text, promise: Promise }
+
 pub data Draft {
   first_station: Text? = none,
   second_station: Text? = none,
@@ -32,6 +37,7 @@ pub data Draft {
   changeover: Seconds? = none,
   tolerance: Seconds? = none,
   clear_by: List<Numbered<Seconds>> = [],
+  commitments: List<Numbered<CommitmentEntry>> = [],
 }
 
 table Keyword | word: Str    | operands: Str {
@@ -46,6 +52,9 @@ table Keyword | word: Str    | operands: Str {
   changeover  | "changeover" | "DURATION"
   tolerance   | "tolerance"  | "DURATION"
   clear_by    | "clear-by"   | "TIME"
+  keep        | "keep"       | "SERVICE"
+  gap         | "gap"        | "TRAIN DURATION"
+  balance     | "balance"    | "TRAIN"
 }
 
 // The words of one line that haven't been read yet. An option is written as name=value.
@@ -104,6 +113,9 @@ fn Draft.add(edit self, edit statement: Statement) {
     :changeover => statement.set_once(edit @changeover, rest => units.span(rest.next()))
     :tolerance => statement.set_once(edit @tolerance, rest => units.span(rest.next()))
     :clear_by => @clear_by.push(Numbered { line_number, value: units.clock(statement.next()) })
+    :keep => @commitments.push(statement.commitment(_ => :keep))
+    :gap => @commitments.push(statement.commitment(rest => :gap(units.span(rest.next()))))
+    :balance => @commitments.push(statement.commitment(_ => :balance))
   }
 }
 
@@ -203,5 +215,17 @@ fn Statement.service(edit self) -> ServiceEntry {
     arrival: @option("arrives").map(word => units.clock(word)),
     returns_as: @option("returns"),
     late_start: units.span(@option("late") else "0s"),
+  }
+}
+
+fn Statement.commitment<E>(
+  edit self,
+  parse: fn(edit Statement) -> Promise fails E,
+) -> Numbered<CommitmentEntry> {
+  name = @next()
+  promise = parse(edit self)
+  Numbered {
+    line_number: @line_number,
+    value: CommitmentEntry { keyword: @keyword.word, name, promise },
   }
 }

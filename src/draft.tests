@@ -48,6 +48,10 @@ test "a mistake is reported with its line" {
     ("service A east unit 08:00", "expected down or up, but found 'east'"),
     ("limit 2km 2km 20mph", "the second distance has to be greater than the first"),
     ("train unit", "length= is missing; write: train {Keyword.train.operands}"),
+    ("keep", "the line ends too soon; write: keep SERVICE"),
+    ("gap unit", "the line ends too soon; write: gap TRAIN DURATION"),
+    ("gap unit 1h", "expected a duration such as 45s or 6min, of under 1000 hours, but found '1h'"),
+    ("balance unit 5min", "didn't expect '5min'; write: balance TRAIN"),
     ("to \u{1b}[2J", "the line has a control character"),
   )
 

@@ -1,6 +1,7 @@
 // A plan whose parts are known to fit together, so that every service in it can be run.
+import ./commitments { Commitment, Rule }
 import ./days
-import ./draft { Draft, Mistake, Numbered, ServiceEntry }
+import ./draft { CommitmentEntry, Draft, Mistake, Numbered, ServiceEntry }
 import ./interlocking
 import ./motion
 import ./railway { Direction, Line, Stock }
@@ -31,7 +32,8 @@ pub data Plan {
   turnaround: Seconds,
   changeover: Seconds,
   tolerance: Seconds,
-  deadlines: Map<Int, Int>,  // for each day that has services, in order
+  deadlines: Map<Int, Int>,       // for each day that has services, in order
+  commitments: List<Commitment>,  // in the order that they're written
 }
 
 const default_turnaround = 5 * 60
@@ -51,6 +53,7 @@ pub fn Plan.parse(text: Str) -> Plan {
     changeover: given.changeover else default_changeover,
     tolerance: given.tolerance else default_tolerance,
     deadlines: deadlines_of(services.map(service => service.departure), given.clear_by),
+    commitments: commitments_of(given),
   }
 }
 
@@ -264,4 +267,33 @@ fn roster_of(entries: [Numbered<ServiceEntry>]) -> Roster {
   }
 
   Roster { diagrams }
+}
+
+fn commitments_of(given: Draft) -> List<Commitment> {
+  var made = List<Commitment>()
+  for entry in given.commitments {
+    CommitmentEntry { keyword, name, .. } = entry.value
+    title = "{keyword} {name}"
+    if made.any(earlier => earlier.title == title) {
+      fail blame(entry, "'{keyword}' is given twice for {name}")
+    }
+
+    made.push(Commitment { line_number: entry.line_number, title, rule: rule_of(given, entry) })
+  }
+
+  made
+}
+
+fn rule_of(given: Draft, entry: Numbered<CommitmentEntry>) -> Rule {
+  name = entry.value.name
+  match entry.value.promise {
+    :keep => {
+      service = given.services.find_where(each => each.value.name == name)
+        else fail blame(entry, "there's no service {name}")
+      :keep(service)
+    }
+    :gap(_) | :balance if not given.stocks.has(name) => fail blame(entry, "there's no train {name}")
+    :gap(longest) => :gap(name, longest)
+    :balance => :balance(name)
+  }
 }
