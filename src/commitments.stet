@@ -1,7 +1,73 @@
-// What the planner has promised, whatever is canceled.
+// What the planner has promised, whatever is canceled. A commitment is judged on the roster that's
+// left, so it doesn't matter who canceled a service, or whether it went as a return working.
+import ./plan { Plan }
+import ./railway { Direction }
+import ./roster { Diagram, Roster }
 import ./units { Seconds }
 
 pub type Rule = keep(service: Size) | gap(kind: Text, longest: Seconds) | balance(kind: Text)
 
 // `title` is the first two words of the statement.
 pub data Commitment { line_number: Int, title: Text, rule: Rule }
+
+pub fn first_broken(plan: Plan, remaining: Roster) -> read Commitment? {
+  plan.commitments.first_where(each => not each.rule.is_kept(plan, remaining))
+}
+
+fn Rule.is_kept(self, plan: Plan, remaining: Roster) -> Bool {
+  match self {
+    :keep(service) => remaining.works(service)
+    :gap(kind, longest) => keeps_gap(plan, remaining, kind, longest)
+    :balance(kind) => keeps_balance(plan, remaining, kind)
+  }
+}
+
+fn keeps_gap(plan: Plan, remaining: Roster, kind: Str, longest: Seconds) -> Bool {
+  running = remaining.services()
+  lookup = Set.of(running)
+  for service in 0..plan.services.size {
+    if lookup.has(service) or plan.kind_of(service) != kind { continue }
+    gap = gap_around(plan, running, service) else return false
+    if gap > longest { return false }
+  }
+
+  true
+}
+
+// The time between the nearest services that are like the canceled one, if there's one each side.
+fn gap_around(plan: Plan, running: [Size], canceled: Size) -> Int? {
+  time = plan.services[canceled].departure
+  times = running
+    .filter(other => is_alike(plan, canceled, other))
+    .map(other => plan.services[other].departure)
+  before = try times.filter(other => other <= time).max()
+  after = try times.filter(other => other >= time).min()
+  after - before
+}
+
+fn is_alike(plan: Plan, service: Size, other: Size) -> Bool {
+  plan.services[service].direction == plan.services[other].direction
+    and plan.day_of(service) == plan.day_of(other)
+    and plan.kind_of(service) == plan.kind_of(other)
+}
+
+fn keeps_balance(plan: Plan, remaining: Roster, kind: Str) -> Bool {
+  for train, booked in plan.booked_roster.diagrams {
+    if not booked.workings.any(working => plan.kind_of(working.service) == kind) { continue }
+    for day, _ in plan.deadlines {
+      if direction_after(plan, remaining.diagrams[train], day)
+          != direction_after(plan, booked, day) {
+        return false
+      }
+    }
+  }
+
+  true
+}
+
+// Where a train is after a day's services, as the direction that it would next leave in.
+fn direction_after(plan: Plan, diagram: Diagram, day: Int) -> Direction {
+  last = diagram.workings.last_where(working => plan.day_of(working.service) <= day)
+    else return diagram.outward
+  last.direction.opposite()
+}

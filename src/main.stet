@@ -5,10 +5,12 @@ import parallel
 import system
 import ./backlog
 import ./chart
+import ./commitments
 import ./passing { Group }
 import ./plan { Plan }
 import ./recovery
 import ./report
+import ./roster { Cancellation }
 import ./simulation
 import ./spread
 
@@ -35,11 +37,23 @@ fn Options.groups_to_compare(self) -> List<Group> {
   groups
 }
 
-data NoSuchService { name: Text }
+data BadCancel { message: Text }
+
+fn cancel(edit plan: Plan, names: [Text]) -> List<Cancellation> {
+  unwanted = names.map(name => {
+    plan.find_service(name) else fail BadCancel { message: "there's no service {name} to cancel" }
+  })
+
+  canceled = plan.roster.cancel_all(unwanted)
+  if commitments.first_broken(plan, plan.roster) is some(broken) {
+    fail BadCancel { message: "--cancel breaks '{broken.title}' on line {broken.line_number}" }
+  }
+
+  canceled
+}
 
 fn study(take plan: Plan, options: Options) -> Text {
-  unwanted = options.cancel.map(name => plan.find_service(name) else fail NoSuchService { name })
-  canceled = plan.roster.cancel_all(unwanted)
+  canceled = cancel(edit plan, options.cancel)
   outcomes =
     parallel.map(options.groups_to_compare(), group => simulation.run(plan, plan.roster, group))
   shown = outcomes.first_where(each => each.group == options.show) else backlog.best(plan, outcomes)
@@ -68,10 +82,7 @@ fn main() -> u8 {
     return complain(1, "{options.plan.text()}{place}: {mistake.message}")
   }
 
-  output = study(parsed, options) catch e {
-    return complain(2, "there's no service {e.name} to cancel")
-  }
-
+  output = study(parsed, options) catch e { return complain(2, e.message) }
   io.with_stdout(add => add(output)) catch e { return complain(3, "the output is incomplete: {e}") }
   0
 }

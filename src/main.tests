@@ -371,6 +371,50 @@ test "a day can't have two deadlines" with scenarios {
   })
 }
 
+const quarry_head = """
+  {local_head}
+  train stone length=520m speed=75km/h accel=0.22m/s2 brake=0.35m/s2
+  """
+
+const two_round_trips = """
+  service D1 down local 08:00 returns=U2
+  service U1 up local 08:01 returns=D2
+  service U2 up local 08:30
+  service D2 down local 08:45
+  tolerance 1min
+  clear-by 08:05
+  """
+
+const hourly_at_least = """
+  service D1 down local 07:00
+  service U1 up local 07:15
+  service D2 down local 07:30
+  service D3 down local 08:00
+  service U2 up local 08:01
+  service U3 up local 08:15
+  service D4 down local 08:30
+  tolerance 1min
+  clear-by 08:05
+  gap local 60min
+  """
+
+test "the planner's own cancellations can't break a commitment" with scenarios {
+  with_line(quarry_head, "{two_round_trips}\nkeep U2", () => {
+    stderr = "singletrack: --cancel breaks 'keep U2' on line 17\n"
+    expect run_command("plan --cancel D1") == CommandResult { exit_code: 2, stderr }
+    expect run_command("plan --cancel U1 --cancel U2") == CommandResult { exit_code: 2, stderr }
+    expect run_command("plan --cancel U2 --cancel X").stderr.contains("there's no service X")
+    expect part_of("plan --cancel U1", "SUGGESTED").contains("None, since")
+  })
+}
+
+test "a kind of train can't have two gaps" with scenarios {
+  with_line(quarry_head, "{hourly_at_least}\ngap local 30min", () => {
+    stderr = "singletrack: plan:21: 'gap' is given twice for local\n"
+    expect run_command("plan") == CommandResult { exit_code: 1, stderr }
+  })
+}
+
 test "a mistake is reported with its own exit code, and no report" with scenarios {
   with_plan("service D down tram 08:00", () => {
     expect run_command("plan")

@@ -23,12 +23,13 @@ pub data Service {
   late_start: Seconds,
 }
 
-// Everywhere else, a service is known by its index in `services`. A cancellation changes only the
-// roster, so it can't move a deadline.
+// Everywhere else, a service is known by its index in `services`. A cancellation changes only
+// `roster`, so it can't move a deadline.
 pub data Plan {
   line: Line,
   services: List<Service>,
   roster: Roster,
+  booked_roster: Roster,  // as written
   turnaround: Seconds,
   changeover: Seconds,
   tolerance: Seconds,
@@ -45,10 +46,12 @@ pub fn Plan.parse(text: Str) -> Plan {
   line = line_of(given)
   services = services_of(given, line)
   if services.is_empty() { fail lacks("a service") }
+  booked_roster = roster_of(given.services)
   Plan {
     line,
     services,
-    roster: roster_of(given.services),
+    roster: booked_roster,
+    booked_roster,
     turnaround: given.turnaround else default_turnaround,
     changeover: given.changeover else default_changeover,
     tolerance: given.tolerance else default_tolerance,
@@ -62,6 +65,8 @@ pub fn Plan.find_service(self, name: Str) -> Size? {
 }
 
 pub fn Plan.day_of(self, service: Size) -> Int { days.day_of(@services[service].departure) }
+
+pub fn Plan.kind_of(self, service: Size) -> Str { @services[service].journey.route.stock.name }
 
 pub fn Plan.deadline(self, day: Int) -> Int {
   @deadlines.get(day) else panic("a service's day has no deadline")

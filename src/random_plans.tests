@@ -43,6 +43,29 @@ pub fn plan_text(seed: u32, start: Int = 0) -> Text {
   lines.join("\n")
 }
 
+// A plan with at least one commitment. Half of them run past 27:00.
+pub fn committed_plan_text(seed: u32) -> Text {
+  var rng = random.new(~seed), promises = List<Text>()
+  text = plan_text(seed, start: pick(edit rng, [0, 27 * 3600 - 10 * 60]))
+  for line in text.lines() {
+    if line.words().list() is ["service", name, ..] and rng.chance(0.15) {
+      promises.push("keep {name}")
+    }
+  }
+
+  for kind in 0..2 {
+    if rng.chance(0.25) {
+      promises.push("gap K{kind} {pick(edit rng, [0, 5, 12, 40])}min")
+    }
+
+    if rng.chance(0.4) { promises.push("balance K{kind}") }
+  }
+
+  if promises.is_empty() { promises.push("keep T0.0") }
+  rng.shuffle(edit promises)
+  "{text}\n{promises.join("\n")}"
+}
+
 fn diagram_lines(edit rng: Rng, diagram: Int, start: Int = 0) -> List<Text> {
   (kind, first_way, last) = (rng.below(2), rng.below(2), rng.below(4))
   var lines = List<Text>(), minute = rng.below(4)

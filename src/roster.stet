@@ -57,6 +57,14 @@ fn Diagram.cancel(edit self, index: Size) -> Cancellation {
 
 pub data Roster { diagrams: List<Diagram> }
 
+pub fn Roster.works(self, service: Size) -> Bool {
+  @diagrams.any(diagram => diagram.workings.any(working => working.service == service))
+}
+
+pub fn Roster.services(self) -> List<Size> {
+  @diagrams.flat_map(diagram => diagram.workings.map(working => working.service))
+}
+
 // Works through each train's day from its start, so the order of `named` doesn't matter, and
 // naming a return working along with its service cancels nothing more.
 pub fn Roster.cancel_all(edit self, named: [Size]) -> List<Cancellation> {
