@@ -14,6 +14,8 @@ pub fn first_broken(plan: Plan, remaining: Roster) -> read Commitment? {
   plan.commitments.first_where(each => not each.rule.is_kept(plan, remaining))
 }
 
+pub fn are_kept(plan: Plan, remaining: Roster) -> Bool { first_broken(plan, remaining) is none }
+
 fn Rule.is_kept(self, plan: Plan, remaining: Roster) -> Bool {
   match self {
     :keep(service) => remaining.works(service)

@@ -408,6 +408,70 @@ test "the planner's own cancellations can't break a commitment" with scenarios {
   })
 }
 
+test "a suggestion doesn't take a kept service as its return working" with scenarios {
+  with_line(quarry_head, "{two_round_trips}\nkeep U2", () => {
+    expect part_of("plan --group 2", "SUGGESTED") == """
+      SUGGESTED CANCELLATIONS (alternating)
+      The backlog won't clear: 1 train arrives after 08:05:00 with over 1m00s of knock-on delay.
+        Cancel U1 (08:01 from Bay), and its return working D2 (08:45 from Ash).
+      With 2 services canceled it clears, and the total delay goes from 2m04s to 0s.
+      """
+  })
+}
+
+test "a service that delayed nobody goes, to take its return working with it" with scenarios {
+  timetable = """
+    service F1 down stone 07:30 returns=F2
+    service F2 up stone 08:00
+    service D1 down local 08:02
+    tolerance 1min
+    balance stone
+    keep D1
+    """
+
+  with_line(quarry_head, timetable, () => {
+    expect part_of("plan --group 2", "SUGGESTED") == """
+      SUGGESTED CANCELLATIONS (alternating)
+      The backlog won't clear: 1 train arrives after 08:02:00 with over 1m00s of knock-on delay.
+        Cancel F1 (07:30 from Ash), and its return working F2 (08:00 from Bay).
+      With 2 services canceled it clears, and the total delay goes from 2m31s to 0s.
+      """
+  })
+}
+
+test "a gap is judged on the planner's cancellations and the suggestions together" with scenarios {
+  with_line(quarry_head, hourly_at_least, () => {
+    expect part_of("plan --group 2", "SUGGESTED").contains("Cancel D3")
+    expect part_of("plan --group 2 --cancel D2", "SUGGESTED") == """
+      SUGGESTED CANCELLATIONS (alternating)
+      The backlog won't clear: 1 train arrives after 08:05:00 with over 1m00s of knock-on delay.
+        Cancel U2 (08:01 from Bay), which has no return working, so its train is left at Bay.
+      With 1 service canceled it clears, and the total delay goes from 2m04s to 0s.
+      """
+  })
+}
+
+const nothing_to_spare = """
+  service D1 down local 26:20
+  service F1 up stone 26:48 returns=F2
+  service D2 down local 26:50
+  service D3 down local 27:10
+  service F2 down stone 27:30
+  tolerance 1min
+  gap local 60min
+  balance stone
+  """
+
+test "commitments may leave no way to clear the backlog" with scenarios {
+  with_line(quarry_head, nothing_to_spare, () => {
+    expect part_of("plan --group 2", "SUGGESTED") == """
+      SUGGESTED CANCELLATIONS (alternating)
+      The backlog won't clear on day 1: 1 train arrives after 26:50:00 with over 1m00s of knock-on delay.
+      No cancellations were found that clear it and keep every commitment.
+      """
+  })
+}
+
 test "a kind of train can't have two gaps" with scenarios {
   with_line(quarry_head, "{hourly_at_least}\ngap local 30min", () => {
     stderr = "singletrack: plan:21: 'gap' is given twice for local\n"

@@ -1,15 +1,16 @@
-// Looks for a few cancellations that clear the backlog. The search is greedy, and judges each
-// candidate by running the whole timetable without it.
+// Looks for a few cancellations that clear the backlog and keep every commitment. The search is
+// greedy, and judges each candidate by running the whole timetable without it.
 import parallel
 import ./backlog
+import ./commitments
 import ./outcome { Outcome }
 import ./passing { Group }
 import ./plan { Plan }
-import ./roster { Cancellation }
+import ./roster { Cancellation, Roster }
 import ./simulation
 
-// Some cancellations, and how the other services then run.
-pub data Proposal { cancellations: List<Cancellation>, outcome: Outcome }
+// Some cancellations, the services that they leave, and how those then run.
+pub data Proposal { cancellations: List<Cancellation>, remaining: Roster, outcome: Outcome }
 
 // How many candidates are tried for each cancellation. More would be slower on a long timetable.
 const shortlist_size = 24
@@ -23,29 +24,51 @@ fn try_canceling(plan: Plan, group: Group, choices: [Size]) -> Proposal {
 
   var remaining = copy plan.roster
   cancellations = remaining.cancel_all(choices)
-  Proposal { cancellations, outcome: simulation.run(plan, remaining, group) }
+  Proposal { cancellations, remaining, outcome: simulation.run(plan, remaining, group) }
 }
 
-// This always ends, since each round cancels a service, and an empty timetable has no backlog.
-pub fn suggest(plan: Plan, group: Group) -> Proposal {
-  claim backlog.clears(plan, result.outcome)
-  claim result.outcome.group == group
+// Returns none if it finds no way to clear every day.
+pub fn suggest(plan: Plan, group: Group) -> Proposal? {
+  claim if result is some(found) { backlog.clears(plan, found.outcome) }
+  claim if result is some(found) { found.outcome.group == group }
 
-  var proposal = try_canceling(plan, group, [])
-  while not backlog.clears(plan, proposal.outcome) { proposal = cancel_one_more(plan, proposal) }
+  // Only a commitment can stand in the way.
+  claim if plan.commitments.is_empty() { result is not none }
+
+  start = try_canceling(plan, group, [])
+  var proposal = try (clear_in_steps(plan, start) else clear_at_once(plan, start))
 
   // A later cancellation may have made an earlier one needless.
   while reinstate_one(plan, proposal) is some(smaller) { proposal = smaller }
   proposal
 }
 
+// This always ends, since each round cancels a service, and an empty timetable has no backlog.
+fn clear_in_steps(plan: Plan, take start: Proposal) -> Proposal? {
+  var proposal = start
+  while not backlog.clears(plan, proposal.outcome) {
+    candidates = ways_to_remove(plan, proposal.remaining, contributors(plan, proposal.outcome))
+    proposal = try cancel_one_more(plan, proposal, shortlist(candidates))
+  }
+
+  proposal
+}
+
+// A greedy step can rule out the one cancellation that would have done. That may be of any service,
+// since even a train that delays nobody changes whose turn it is.
+fn clear_at_once(plan: Plan, start: Proposal) -> Proposal? {
+  candidates =
+    start.remaining.services().filter(service => may_cancel(plan, start.remaining, service))
+  proposal = try cancel_one_more(plan, start, candidates)
+  if backlog.clears(plan, proposal.outcome) { proposal } else { none }
+}
+
 // Prefers a cancellation that finishes the job, and then the most delay saved for each service
-// lost.
-fn cancel_one_more(plan: Plan, proposal: Proposal) -> Proposal {
-  claim result.outcome.group == proposal.outcome.group
+// lost. Returns none if there are no candidates.
+fn cancel_one_more(plan: Plan, proposal: Proposal, candidates: [Size]) -> Proposal? {
+  claim if result is some(larger) { larger.outcome.group == proposal.outcome.group }
 
   before = proposal.outcome
-  candidates = shortlist(contributors(plan, before))
   scores = parallel.map(candidates, service => {
     trial = try_canceling(plan, before.group, proposal.choices() + [service])
     lost = trial.canceled_count() - proposal.canceled_count()
@@ -55,8 +78,28 @@ fn cancel_one_more(plan: Plan, proposal: Proposal) -> Proposal {
     )
   })
 
-  best = scores.find_max_by(score => score) else panic("a backlog has no trains in it")
+  best = try scores.find_max_by(score => score)
   try_canceling(plan, before.group, proposal.choices() + [candidates[best]])
+}
+
+// The allowed cancellations that would each remove one of these services.
+fn ways_to_remove(plan: Plan, remaining: Roster, take unwanted: List<Size>) -> List<Size> {
+  if plan.commitments.is_empty() { return unwanted }
+  ways = parallel.map(unwanted, service => way_to_remove(plan, remaining, service))
+  Set.of(ways.filter_map(way => way)).keys()
+}
+
+// A service that can't be canceled itself may still go as a return working.
+fn way_to_remove(plan: Plan, remaining: Roster, service: Size) -> Size? {
+  if may_cancel(plan, remaining, service) { return service }
+  inbound = try remaining.inbound_of(service)
+  if may_cancel(plan, remaining, inbound) { inbound } else { none }
+}
+
+fn may_cancel(plan: Plan, remaining: Roster, service: Size) -> Bool {
+  var after = copy remaining
+  _ = after.cancel_all([service])
+  commitments.are_kept(plan, after)
 }
 
 // The overdue services, and all those whose delay reached them, in running order.

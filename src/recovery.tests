@@ -1,10 +1,15 @@
 import ./audit
 import ./random_plans
 import ./samples { plan_with }
+import ./units { minute_text }
+
+fn suggested(plan: Plan, group: Group) -> Proposal {
+  suggest(plan, group) else panic("no cancellations were found")
+}
 
 test "nothing is canceled if the backlog clears" {
   plan = plan_with("service D down railcar 08:00\nservice U up railcar 08:00")
-  expect suggest(plan, 1).cancellations.is_empty()
+  expect suggested(plan, 1).cancellations.is_empty()
 }
 
 test "the slow train that blocks the line is canceled, with its return working" {
@@ -19,7 +24,7 @@ test "the slow train that blocks the line is canceled, with its return working" 
     clear-by 08:35
     """)
 
-  proposal = suggest(plan, each(1, 3))
+  proposal = suggested(plan, each(1, 3))
   expect proposal.cancellations == [Cancellation { service: 0, return_working: 1 }]
   expect proposal.outcome.total_delay() == 0
 }
@@ -44,11 +49,14 @@ test "every needless cancellation is taken back" {
 fn check_suggestions(seed: u32, start: Int = 0) {
   plan = Plan.parse(random_plans.plan_text(seed, start))
   group = 1 + Int(seed) % 3
-  proposal = suggest(plan, group)
+  check_proposal(plan, group, suggested(plan, group))
+}
 
+fn check_proposal(plan: Plan, group: Group, proposal: Proposal) {
   var remaining = copy plan.roster
   named = proposal.cancellations.map(each => each.service)
   expect remaining.cancel_all(named) == proposal.cancellations
+  expect remaining == proposal.remaining and commitments.are_kept(plan, remaining)
   rerun = simulation.run(plan, remaining, group)
   expect rerun == proposal.outcome
   expect rerun.runs.size == plan.services.size - proposal.canceled_count()
@@ -70,5 +78,70 @@ fn check_suggestions(seed: u32, start: Int = 0) {
     others = proposal.cancellations.filter(each => each != spared).map(each => each.service)
     fewer = try_canceling(plan, group, others)
     expect not backlog.clears(plan, fewer.outcome)
+  }
+}
+
+// E uses up a place in the down group, so D2 has to wait for U. Canceling R first doesn't help.
+test "the one cancellation that would do is found, even if its service delayed nobody" {
+  plan = plan_with("""
+    service E down railcar 07:00
+    service D1 down railcar 08:00
+    service U up railcar 08:01:30
+    service D2 down railcar 08:01:40 returns=R
+    service R up railcar 08:13
+    tolerance 4min
+    keep D1
+    keep U
+    keep D2
+    """)
+
+  expect contributors(plan, simulation.run(plan, plan.roster, 2)) == [1, 2, 3, 4]
+  expect suggested(plan, 2).choices() == [0]
+}
+
+// One train falls further behind on each of 100 trips, and the last four miss the deadline.
+test "a few allowed cancellations aren't lost among many that are forbidden" {
+  var text = "clear-by 19:20\n"
+  for trip in 0..100 {
+    text.add("service T{trip} {["down", "up"][trip % 2]} railcar {minute_text(3600 + trip * 60)}")
+    text.add(if trip < 99 { " returns=T{trip + 1}\n" } else { "\n" })
+    if trip < 96 { text.add("keep T{trip}\n") }
+  }
+
+  expect suggested(plan_with(text), 1).choices() == [96, 97, 98, 99]
+}
+
+test "on any plan, suggestions keep its commitments, and one that would do isn't missed" (
+  seed: u32,
+) {
+  set_time_limit(120s)
+  plan = Plan.parse(random_plans.committed_plan_text(seed))
+  group = 1 + Int(seed) % 3
+  if suggest(plan, group) is some(proposal) { return check_proposal(plan, group, proposal) }
+
+  for service in 0..plan.services.size {
+    trial = try_canceling(plan, group, [service])
+    expect not (commitments.are_kept(plan, trial.remaining) and backlog.clears(plan, trial.outcome))
+  }
+}
+
+test "a way to remove a service is found just if an allowed cancellation takes it" (
+  seed: u32,
+  first: u8,
+) {
+  plan = Plan.parse(random_plans.committed_plan_text(seed))
+  var remaining = copy plan.roster
+  earlier = Int(first) % plan.services.size
+  if may_cancel(plan, remaining, earlier) { _ = remaining.cancel_all([earlier]) }
+
+  for unwanted in remaining.services() {
+    ways = remaining.services().filter(named => {
+      var after = copy remaining
+      _ = after.cancel_all([named])
+      commitments.are_kept(plan, after) and not after.works(unwanted)
+    })
+
+    found = ways_to_remove(plan, remaining, [unwanted])
+    expect found.is_empty() == ways.is_empty() and found.all(way => ways.has(way))
   }
 }

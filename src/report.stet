@@ -96,14 +96,19 @@ fn cause_text(plan: Plan, cause: Cause) -> Text {
   }
 }
 
-// `outcome` is the timetable as it stands, and `proposal` is with the suggested cancellations.
-pub fn suggestions(plan: Plan, outcome: Outcome, proposal: Proposal) -> Text {
+// `outcome` is the timetable as it stands, and `found` is with the suggested cancellations.
+pub fn suggestions(plan: Plan, outcome: Outcome, found: Proposal?) -> Text {
   heading = "SUGGESTED CANCELLATIONS ({order_name(outcome.group)})\n"
   if backlog.clears(plan, outcome) {
     times = plan.deadlines.values().map(time => clock_text(time)).join(", ")
     deadline = if plan.has_several_days() { "its day's deadline ({times})" } else { times }
     return heading + "None, since no train arrives {too_late(plan, deadline)}.\n"
   }
+
+  proposal = found
+    else return heading
+      + failing_days(plan, outcome)
+      + "No cancellations were found that clear it and keep every commitment.\n"
 
   canceled = proposal.canceled_count().with_noun("service", "services")
   (before, after) = (span_text(outcome.total_delay()), span_text(proposal.outcome.total_delay()))

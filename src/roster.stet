@@ -65,6 +65,16 @@ pub fn Roster.services(self) -> List<Size> {
   @diagrams.flat_map(diagram => diagram.workings.map(working => working.service))
 }
 
+// The service that brings this one's train in, unless it's the train's first.
+pub fn Roster.inbound_of(self, service: Size) -> Size? {
+  for diagram in @diagrams {
+    index = diagram.workings.find_where(working => working.service == service) else continue
+    return diagram.workings.get(index - 1)?.service
+  }
+
+  none
+}
+
 // Works through each train's day from its start, so the order of `named` doesn't matter, and
 // naming a return working along with its service cancels nothing more.
 pub fn Roster.cancel_all(edit self, named: [Size]) -> List<Cancellation> {
