@@ -1,17 +1,14 @@
 // The command. This is the only module that reads a file or prints.
 import cli
 import io
-import parallel
 import system
-import ./backlog
 import ./chart
 import ./commitments
+import ./comparison { Comparison }
 import ./passing { Group }
 import ./plan { Plan }
-import ./recovery
 import ./report
 import ./roster { Cancellation }
-import ./simulation
 import ./spread
 
 // Runs a timetable through a stretch of single track, and compares passing orders.
@@ -54,16 +51,15 @@ fn cancel(edit plan: Plan, names: [Text]) -> List<Cancellation> {
 
 fn study(take plan: Plan, options: Options) -> Text {
   canceled = cancel(edit plan, options.cancel)
-  outcomes =
-    parallel.map(options.groups_to_compare(), group => simulation.run(plan, plan.roster, group))
-  shown = outcomes.first_where(each => each.group == options.show) else backlog.best(plan, outcomes)
+  orders = Comparison(plan, options.groups_to_compare())
+  shown = orders.outcome(options.show else orders.best(plan))
   parts = [
     report.introduction(plan, canceled),
-    report.comparison(plan, outcomes),
+    report.order_tables(plan, orders),
     chart.draw(plan, shown, chart.Scale { width: options.width, minutes: options.minutes }),
     report.delay_table(plan, shown),
     spread.describe(plan, shown),
-    report.suggestions(plan, shown, recovery.suggest(plan, shown.group)),
+    report.suggestions(plan, shown, orders.proposal(plan, shown.group)),
   ]
 
   parts.join("\n")

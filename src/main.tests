@@ -1,6 +1,7 @@
 // These tests run the real main on a simulated machine.
 import server/scenarios { CommandResult, run_command }
 import ./samples { plan_head }
+import ./simulation
 
 const meeting = """
   service D down railcar 08:00
@@ -469,6 +470,133 @@ test "commitments may leave no way to clear the backlog" with scenarios {
       The backlog won't clear on day 1: 1 train arrives after 26:50:00 with over 1m00s of knock-on delay.
       No cancellations were found that clear it and keep every commitment.
       """
+  })
+}
+
+test "the table counts suggested services and their return workings, but not the planner's own"
+    with scenarios {
+  (timetable, options, count) =
+    each(("{two_round_trips}\nkeep U2", "", 2), ("{hourly_at_least}", " --cancel D2", 1))
+  with_line(quarry_head, timetable, () => {
+    expect part_of("plan --group 2{options}", "WITH") == """
+      WITH CANCELLATIONS
+      Order        Canceled  Total delay
+      alternating         {count}           0s
+      groups of 2         {count}           0s
+      """
+  })
+}
+
+const down_queue = """
+  service D1 down local 08:05
+  service U1 up local 08:06
+  service D2 down local 08:07
+  service D3 down local 08:08
+  service D4 down local 08:10
+  tolerance 4min
+  keep D1
+  keep D4
+  keep U1
+  """
+
+test "the best order cancels the fewest services, even if it leaves more delay" with scenarios {
+  with_line(quarry_head, down_queue, () => {
+    expect part_of("plan --group 2", "PASSING") == """
+      PASSING ORDERS
+      Order        Late trains  Total delay  Worst  Backlog
+      alternating            4       16m10s  5m29s  overruns to 08:21:21  <- best
+      groups of 2            3       13m41s  5m08s  overruns to 08:20:21
+      """
+    expect part_of("plan --group 2", "WITH") == """
+      WITH CANCELLATIONS
+      Order        Canceled  Total delay
+      alternating         1        7m41s
+      groups of 2         2        3m12s
+      """
+    expect part_of("plan --group 2", "DELAYS").contains("\nD2 ")
+    expect part_of("plan --group 2", "SUGGESTED") == """
+      SUGGESTED CANCELLATIONS (alternating)
+      The backlog won't clear: 3 trains arrive after 08:10:00 with over 4m00s of knock-on delay.
+        Cancel D2 (08:07 from Ash), which has no return working, so its train is left at Ash.
+      With 1 service canceled it clears, and the total delay goes from 16m10s to 7m41s.
+      """
+  })
+}
+
+test "of orders that cancel as many, the best leaves the least delay" with scenarios {
+  with_line(quarry_head, down_queue.replace("4min", "5min"), () => {
+    expect part_of("plan --group 2", "WITH")
+      .ends_with("1        7m41s\ngroups of 2         1        7m12s")
+    expect part_of("plan", "SUGGESTED").contains("(groups of 2)")
+  })
+}
+
+test "showing another order gives its row's suggestions, and changes neither table" with scenarios {
+  with_line(quarry_head, down_queue, () => {
+    expect part_of("plan --show 2", "SUGGESTED").ends_with(
+      "With 2 services canceled it clears, and the total delay goes from 13m41s to 3m12s."
+    )
+    for table in ["PASSING", "WITH"] {
+      expect part_of("plan --show 2", table) == part_of("plan", table)
+    }
+  })
+}
+
+test "an order with cancellations found beats one with none" with scenarios {
+  timetable = """
+    keep D2
+    keep U1
+    keep U2
+    service D1 down local 08:04
+    service U1 up local 08:05
+    service D2 down local 08:07
+    service U2 up local 08:08
+    service U3 up local 08:10
+    tolerance 4min
+    """
+
+  with_line(quarry_head, timetable, () => {
+    expect part_of("plan --group 2", "PASSING") == """
+      PASSING ORDERS
+      Order        Late trains  Total delay  Worst  Backlog
+      alternating            4       14m57s  5m12s  overruns to 08:20:25  <- best
+      groups of 2            3       12m54s  5m04s  overruns to 08:20:17
+      """
+    expect part_of("plan --group 2", "WITH") == """
+      WITH CANCELLATIONS
+      Order         Canceled  Total delay
+      alternating          1        6m41s
+      groups of 2  not found
+      """
+    expect part_of("plan --group 2", "SUGGESTED").contains("Cancel D1")
+    expect part_of("plan --show 2", "SUGGESTED").contains("No cancellations were found")
+  })
+}
+
+test "if no order has cancellations found, the best has the least delay" with scenarios {
+  with_line(quarry_head, "{down_queue}\nkeep D2\nkeep D3", () => {
+    expect part_of("plan --group 2", "PASSING")
+      .ends_with("13m41s  5m08s  overruns to 08:20:21  <- best")
+    expect part_of("plan --group 2", "WITH") == """
+      WITH CANCELLATIONS
+      Order         Canceled  Total delay
+      alternating  not found
+      groups of 2  not found
+      """
+  })
+}
+
+test "orders are searched only if there's a commitment and none of them clears" with scenarios {
+  (commitment, options, has_table) = each(
+    ("keep W", "--group 2", true),
+    ("keep W", "--show 2", false),
+    ("keep W", "--group 2 --show 3", false),
+    ("", "--group 2", false),
+  )
+
+  with_plan("{busy_morning}\n{commitment}", () => {
+    printed = run_command("plan {options}")
+    expect (printed.exit_code, printed.stdout.contains("WITH CANCELLATIONS")) == (0, has_table)
   })
 }
 

@@ -1,9 +1,10 @@
 // The tables of the report. Each is a heading and its lines, and ends with a newline.
 import unicode
 import ./backlog
+import ./comparison { Comparison, Search }
 import ./delays { Cause }
 import ./outcome { Outcome, Run }
-import ./passing { order_name }
+import ./passing { Group, order_name }
 import ./plan { Plan }
 import ./recovery { Proposal }
 import ./roster { Cancellation }
@@ -23,8 +24,12 @@ pub fn introduction(plan: Plan, canceled: [Cancellation]) -> Text {
     }
 }
 
-pub fn comparison(plan: Plan, outcomes: [Outcome]) -> Text {
-  best = backlog.best(plan, outcomes)
+pub fn order_tables(plan: Plan, orders: Comparison) -> Text {
+  table = passing_orders(plan, orders.outcomes, orders.best(plan))
+  if orders.searches.is_empty() { table } else { "{table}\n{with_cancellations(orders.searches)}" }
+}
+
+fn passing_orders(plan: Plan, outcomes: [Outcome], best: Group) -> Text {
   var rows: List<List<Text>> = [["Order", "Late trains", "Total delay", "Worst", "Backlog", ""]]
   for each in outcomes {
     late = each.runs.filter_map(run => if run.delay > 0 { run.delay } else { none })
@@ -34,11 +39,25 @@ pub fn comparison(plan: Plan, outcomes: [Outcome]) -> Text {
       span_text(each.total_delay()),
       span_text(late.max() else 0),
       backlog_text(plan, each),
-      if each.group == best.group { "<- best" } else { "" },
+      if each.group == best { "<- best" } else { "" },
     ])
   }
 
   "PASSING ORDERS\n" + unicode.format_table(rows, [:left, :right, :right, :right])
+}
+
+fn with_cancellations(searches: [Search]) -> Text {
+  var rows: List<List<Text>> = [["Order", "Canceled", "Total delay"]]
+  for search in searches {
+    order = order_name(search.group)
+    if search.proposal is some(found) {
+      rows.push([order, "{found.canceled_count()}", span_text(found.outcome.total_delay())])
+    } else {
+      rows.push([order, "not found"])
+    }
+  }
+
+  "WITH CANCELLATIONS\n" + unicode.format_table(rows, [:left, :right, :right])
 }
 
 fn backlog_text(plan: Plan, outcome: Outcome) -> Text {
