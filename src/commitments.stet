@@ -11,24 +11,23 @@ pub type Rule = keep(service: Size) | gap(kind: Text, longest: Seconds) | balanc
 pub data Commitment { line_number: Int, title: Text, rule: Rule }
 
 pub fn first_broken(plan: Plan, remaining: Roster) -> read Commitment? {
-  plan.commitments.first_where(each => not each.rule.is_kept(plan, remaining))
+  running = Set.of(remaining.services())
+  plan.commitments.first_where(each => not each.rule.is_kept(plan, remaining, running))
 }
 
 pub fn are_kept(plan: Plan, remaining: Roster) -> Bool { first_broken(plan, remaining) is none }
 
-fn Rule.is_kept(self, plan: Plan, remaining: Roster) -> Bool {
+fn Rule.is_kept(self, plan: Plan, remaining: Roster, running: Set<Size>) -> Bool {
   match self {
-    :keep(service) => remaining.works(service)
-    :gap(kind, longest) => keeps_gap(plan, remaining, kind, longest)
+    :keep(service) => running.has(service)
+    :gap(kind, longest) => keeps_gap(plan, running, kind, longest)
     :balance(kind) => keeps_balance(plan, remaining, kind)
   }
 }
 
-fn keeps_gap(plan: Plan, remaining: Roster, kind: Str, longest: Seconds) -> Bool {
-  running = remaining.services()
-  lookup = Set.of(running)
+fn keeps_gap(plan: Plan, running: Set<Size>, kind: Str, longest: Seconds) -> Bool {
   for service in 0..plan.services.size {
-    if lookup.has(service) or plan.kind_of(service) != kind { continue }
+    if running.has(service) or plan.kind_of(service) != kind { continue }
     gap = gap_around(plan, running, service) else return false
     if gap > longest { return false }
   }
@@ -37,7 +36,7 @@ fn keeps_gap(plan: Plan, remaining: Roster, kind: Str, longest: Seconds) -> Bool
 }
 
 // The time between the nearest services that are like the canceled one, if there's one each side.
-fn gap_around(plan: Plan, running: [Size], canceled: Size) -> Int? {
+fn gap_around(plan: Plan, running: Set<Size>, canceled: Size) -> Int? {
   time = plan.services[canceled].departure
   times = running
     .filter(other => is_alike(plan, canceled, other))

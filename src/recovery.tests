@@ -138,7 +138,7 @@ test "a way to remove a service is found just if an allowed cancellation takes i
     ways = remaining.services().filter(named => {
       var after = copy remaining
       _ = after.cancel_all([named])
-      commitments.are_kept(plan, after) and not after.works(unwanted)
+      commitments.are_kept(plan, after) and not after.services().has(unwanted)
     })
 
     found = ways_to_remove(plan, remaining, [unwanted])

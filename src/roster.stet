@@ -57,10 +57,6 @@ fn Diagram.cancel(edit self, index: Size) -> Cancellation {
 
 pub data Roster { diagrams: List<Diagram> }
 
-pub fn Roster.works(self, service: Size) -> Bool {
-  @diagrams.any(diagram => diagram.workings.any(working => working.service == service))
-}
-
 pub fn Roster.services(self) -> List<Size> {
   @diagrams.flat_map(diagram => diagram.workings.map(working => working.service))
 }
