@@ -1,6 +1,9 @@
 // What the planner has promised, whatever is canceled. A commitment is judged on the roster that's
 // left, so it doesn't matter who canceled a service, or whether it went as a return working.
-import ./plan { Plan }
+part assurances
+
+import ./days
+import ./plan { Plan, Service }
 import ./railway { Direction }
 import ./roster { Diagram, Roster }
 import ./units { Seconds }
@@ -11,13 +14,29 @@ pub type Rule = keep(service: Size) | gap(kind: Text, longest: Seconds) | balanc
 pub data Commitment { line_number: Int, title: Text, rule: Rule }
 
 pub fn first_broken(plan: Plan, remaining: Roster) -> read Commitment? {
+  claim (result is none) == all_hold(plan, remaining)
+  claim if result is some(broken) {
+    any index, commitment in plan.commitments {
+      commitment == broken
+        and not broken.rule.holds(plan, remaining)
+        and every earlier in plan.commitments[..index] { earlier.rule.holds(plan, remaining) }
+    }
+  }
+
   running = Set.of(remaining.services())
   plan.commitments.first_where(each => not each.rule.is_kept(plan, remaining, running))
 }
 
-pub fn are_kept(plan: Plan, remaining: Roster) -> Bool { first_broken(plan, remaining) is none }
+pub fn are_kept(plan: Plan, remaining: Roster) -> Bool {
+  claim result == all_hold(plan, remaining)
+
+  first_broken(plan, remaining) is none
+}
 
 fn Rule.is_kept(self, plan: Plan, remaining: Roster, running: Set<Size>) -> Bool {
+  proved require every service: Size { running.has(service) == remaining.works(service) }
+  claim result == @holds(plan, remaining)
+
   match self {
     :keep(service) => running.has(service)
     :gap(kind, longest) => keeps_gap(plan, running, kind, longest)
@@ -37,6 +56,20 @@ fn keeps_gap(plan: Plan, running: Set<Size>, kind: Str, longest: Seconds) -> Boo
 
 // The time between the nearest services that are like the canceled one, if there's one each side.
 fn gap_around(plan: Plan, running: Set<Size>, canceled: Size) -> Int? {
+  claim if result is some(gap) {
+    any before in running {
+      any after in running { span_over(plan, canceled, before, after) == gap }
+    }
+  }
+
+  claim every before in running {
+    every after in running {
+      if span_over(plan, canceled, before, after) is some(span) {
+        result is some(gap) and gap <= span
+      }
+    }
+  }
+
   time = plan.services[canceled].departure
   times = running
     .filter(other => is_alike(plan, canceled, other))
@@ -53,6 +86,8 @@ fn is_alike(plan: Plan, service: Size, other: Size) -> Bool {
 }
 
 fn keeps_balance(plan: Plan, remaining: Roster, kind: Str) -> Bool {
+  claim result == balance_holds(plan, remaining, kind)
+
   for train, booked in plan.booked_roster.diagrams {
     if not booked.workings.any(working => plan.kind_of(working.service) == kind) { continue }
     for day, _ in plan.deadlines {
@@ -68,6 +103,8 @@ fn keeps_balance(plan: Plan, remaining: Roster, kind: Str) -> Bool {
 
 // Where a train is after a day's services, as the direction that it would next leave in.
 fn direction_after(plan: Plan, diagram: Diagram, day: Int) -> Direction {
+  claim result == station_after(plan, diagram, day)
+
   last = diagram.workings.last_where(working => plan.day_of(working.service) <= day)
     else return diagram.outward
   last.direction.opposite()

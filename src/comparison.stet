@@ -1,6 +1,7 @@
 // Runs the timetable under each passing order, and chooses the best.
 import parallel
 import ./backlog
+import ./commitments
 import ./outcome { Outcome }
 import ./passing { Group }
 import ./plan { Plan }
@@ -15,6 +16,9 @@ pub data Comparison { outcomes: List<Outcome>, searches: List<Search> }
 
 // The groups are in rising order, so that the smaller wins a tie.
 pub fn Comparison.new(plan: Plan, groups: [Group]) -> Comparison {
+  // No report is made of a timetable that breaks a commitment.
+  proved require commitments.all_hold(plan, plan.roster)
+
   outcomes = parallel.map(groups, group => simulation.run(plan, plan.roster, group))
   if plan.commitments.is_empty() or outcomes.any(each => backlog.clears(plan, each)) {
     return Comparison { outcomes, searches: [] }

@@ -37,6 +37,8 @@ fn Options.groups_to_compare(self) -> List<Group> {
 data BadCancel { message: Text }
 
 fn cancel(edit plan: Plan, names: [Text]) -> List<Cancellation> {
+  claim if succeeds { commitments.all_hold(plan, plan.roster) }
+
   unwanted = names.map(name => {
     plan.find_service(name) else fail BadCancel { message: "there's no service {name} to cancel" }
   })

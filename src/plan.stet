@@ -23,6 +23,8 @@ pub data Service {
   late_start: Seconds,
 }
 
+pub fn Service.kind(self) -> Str { @journey.route.stock.name }
+
 // Everywhere else, a service is known by its index in `services`. A cancellation changes only
 // `roster`, so it can't move a deadline.
 pub data Plan {
@@ -66,7 +68,7 @@ pub fn Plan.find_service(self, name: Str) -> Size? {
 
 pub fn Plan.day_of(self, service: Size) -> Int { days.day_of(@services[service].departure) }
 
-pub fn Plan.kind_of(self, service: Size) -> Str { @services[service].journey.route.stock.name }
+pub fn Plan.kind_of(self, service: Size) -> Str { @services[service].kind() }
 
 pub fn Plan.deadline(self, day: Int) -> Int {
   @deadlines.get(day) else panic("a service's day has no deadline")

@@ -31,6 +31,7 @@ fn try_canceling(plan: Plan, group: Group, choices: [Size]) -> Proposal {
 pub fn suggest(plan: Plan, group: Group) -> Proposal? {
   claim if result is some(found) { backlog.clears(plan, found.outcome) }
   claim if result is some(found) { found.outcome.group == group }
+  claim if result is some(found) { commitments.all_hold(plan, found.remaining) }
 
   // Only a commitment can stand in the way.
   claim if plan.commitments.is_empty() { result is not none }
@@ -40,11 +41,17 @@ pub fn suggest(plan: Plan, group: Group) -> Proposal? {
 
   // A later cancellation may have made an earlier one needless.
   while reinstate_one(plan, proposal) is some(smaller) { proposal = smaller }
+  if not commitments.are_kept(plan, proposal.remaining) {
+    panic("a suggestion breaks a commitment")
+  }
+
   proposal
 }
 
 // This always ends, since each round cancels a service, and an empty timetable has no backlog.
 fn clear_in_steps(plan: Plan, take start: Proposal) -> Proposal? {
+  claim if plan.commitments.is_empty() { result is not none }
+
   var proposal = start
   while not backlog.clears(plan, proposal.outcome) {
     candidates = ways_to_remove(plan, proposal.remaining, contributors(plan, proposal.outcome))
@@ -67,6 +74,7 @@ fn clear_at_once(plan: Plan, start: Proposal) -> Proposal? {
 // lost. Returns none if there are no candidates.
 fn cancel_one_more(plan: Plan, proposal: Proposal, candidates: [Size]) -> Proposal? {
   claim if result is some(larger) { larger.outcome.group == proposal.outcome.group }
+  claim (result is none) == candidates.is_empty()
 
   before = proposal.outcome
   scores = parallel.map(candidates, service => {
@@ -104,8 +112,14 @@ fn may_cancel(plan: Plan, remaining: Roster, service: Size) -> Bool {
 
 // The overdue services, and all those whose delay reached them, in running order.
 fn contributors(plan: Plan, outcome: Outcome) -> List<Size> {
+  claim if backlog.clears(plan, outcome) returns is_clear { is_clear or not result.is_empty() }
+
   var culprits = Set<Size>(), found = List<Size>()
-  for run in reverse outcome.runs {
+  for index, run in reverse outcome.runs {
+    invariant if found.is_empty() {
+      every later in outcome.runs[index..] { not backlog.is_overdue(plan, later) }
+    }
+
     if not backlog.is_overdue(plan, run) and not culprits.has(run.service) { continue }
     found.push(run.service)
     culprits.extend(run.ledger.by_culprit().keys())

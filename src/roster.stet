@@ -57,7 +57,15 @@ fn Diagram.cancel(edit self, index: Size) -> Cancellation {
 
 pub data Roster { diagrams: List<Diagram> }
 
+pub spec fn Roster.works(self, service: Size) -> Bool {
+  any diagram in @diagrams {
+    any working in diagram.workings { working.service == service }
+  }
+}
+
 pub fn Roster.services(self) -> List<Size> {
+  claim every service: Size { result.has(service) == @works(service) }
+
   @diagrams.flat_map(diagram => diagram.workings.map(working => working.service))
 }
 
