@@ -49,6 +49,7 @@ test "every needless cancellation is taken back" {
 fn check_suggestions(seed: u32, start: Int = 0) {
   plan = Plan.parse(random_plans.plan_text(seed, start))
   group = 1 + Int(seed) % 3
+  expect plan.roster.services().size == plan.services.size
   check_proposal(plan, group, suggested(plan, group))
 }
 
@@ -59,7 +60,7 @@ fn check_proposal(plan: Plan, group: Group, proposal: Proposal) {
   expect remaining == proposal.remaining and commitments.are_kept(plan, remaining)
   rerun = simulation.run(plan, remaining, group)
   expect rerun == proposal.outcome
-  expect rerun.runs.size == plan.services.size - proposal.canceled_count()
+  expect rerun.runs.size == plan.roster.services().size - proposal.canceled_count()
   audit.check_rules(plan, remaining, rerun)
 
   departures = plan.services.map(service => service.departure)
@@ -111,11 +112,20 @@ test "a few allowed cancellations aren't lost among many that are forbidden" {
   expect suggested(plan_with(text), 1).choices() == [96, 97, 98, 99]
 }
 
+// `own` picks a service that the planner has canceled already, if that's allowed.
+fn committed_plan(seed: u32, own: u8?) -> Plan {
+  var plan = Plan.parse(random_plans.committed_plan_text(seed))
+  service = Int(own else return plan) % plan.services.size
+  if may_cancel(plan, plan.roster, service) { _ = plan.roster.cancel_all([service]) }
+  plan
+}
+
 test "on any plan, suggestions keep its commitments, and one that would do isn't missed" (
   seed: u32,
+  own: u8?,
 ) {
   set_time_limit(120s)
-  plan = Plan.parse(random_plans.committed_plan_text(seed))
+  plan = committed_plan(seed, own)
   group = 1 + Int(seed) % 3
   if suggest(plan, group) is some(proposal) { return check_proposal(plan, group, proposal) }
 
@@ -127,13 +137,10 @@ test "on any plan, suggestions keep its commitments, and one that would do isn't
 
 test "a way to remove a service is found just if an allowed cancellation takes it" (
   seed: u32,
-  first: u8,
+  own: u8?,
 ) {
-  plan = Plan.parse(random_plans.committed_plan_text(seed))
-  var remaining = copy plan.roster
-  earlier = Int(first) % plan.services.size
-  if may_cancel(plan, remaining, earlier) { _ = remaining.cancel_all([earlier]) }
-
+  plan = committed_plan(seed, own)
+  remaining = plan.roster
   for unwanted in remaining.services() {
     ways = remaining.services().filter(named => {
       var after = copy remaining
