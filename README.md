@@ -17,9 +17,10 @@ return workings.
 
 Each suggestion is found by trying the timetable many times over. That takes seconds for a few dozen
 cancellations, but minutes if a weekend needs hundreds, or if more than ten or so days won't clear.
+With commitments, that search may be made for each order.
 
-It exits with 1 for a mistake in the plan, 2 for a wrong option or a file that it can't read, and 3
-if it can't write the report.
+It exits with 1 for a mistake in the plan, 2 for a wrong option, a `--cancel` that breaks a
+commitment or a file that it can't read, and 3 if it can't write the report.
 
 A train asks for the shared track at the last moment that saves it from braking, and counts as
 waiting from then on. Under every order, a train gives up its turn only to one that's waiting.
@@ -82,6 +83,40 @@ changes it. You can give one `clear-by` for each day, in any order. It's for the
 service booked to depart at or before its time, or for the first day if there's none. So a deadline
 can't reach the next day's first departure: a `clear-by` that late is for that later day.
 
+## Commitments
+
+These statements limit what may be canceled. Each may stand anywhere in the plan, once for a name.
+
+    keep 2A16        # this service isn't canceled, by name or as a return working
+    gap local 30min  # no cancellation leaves more than this between two locals
+    balance stone    # each stone train ends every day where the plan as written leaves it
+
+Under `gap`, a service may go only if others of the same kind, direction and day still run at or
+before it and at or after it, booked to depart at most that far apart. So each day's first and last
+stay. A longer gap in the plan as written is no mistake. Under `balance`, a train's last service
+can't go alone, nor can a round trip that spans two days.
+
+Commitments are judged on all that `--cancel` and the suggestions take together, return workings
+included. If `--cancel` breaks any, there's no report, and the first in the plan is named.
+
+There may be no way to clear every day, and the report then says that none was found. **The search
+can also miss a way that needs several cancellations.** It never fails if one allowed cancellation
+would do. Nor does it give up while one more could remove a train that fails its deadline, or one
+whose delay reached such a train.
+
+If the plan has a commitment and none of the compared orders clears, the report adds this table:
+
+    WITH CANCELLATIONS
+    Order         Canceled  Total delay
+    alternating          1        6m41s
+    groups of 2  not found
+
+It counts the suggested services, with their return workings but not those of `--cancel`, and gives
+the delay that's left. `--show` lists any row's suggestions. Of the orders with cancellations found,
+the best cancels the fewest, then leaves the least delay, and then has the smaller groups. If there
+are none, it's the one with the least total delay. The chart and the delays still show the timetable
+before the suggestions.
+
 ## What's proved, and what isn't
 
 **Proved of where the trains are,** in every second and whatever the passing order asks for
@@ -110,10 +145,18 @@ line once all of it is in, or that the run finishes. Those are tested.
   arrives after its own day's deadline. Putting that verdict into words is only tested.
 - A train gives up its turn only to an opposing one that's marked as held for the shared track. That
   it's marked just from when it asks until it's admitted is tested.
+- Given the plan once it has been read and the services that are left, each commitment is judged
+  just as described above, and the one that's picked out is the first that's broken. The orders are
+  only compared if what `--cancel` leaves keeps them all.
+- While a `gap` is kept, every service of that kind either runs, or has one like it that's booked
+  that day, no earlier and within the gap. While a `balance` is kept, a train of that kind that has
+  finished its services is where the plan would have left it.
+- The search never reports that it found nothing for a plan with no commitment.
 
 **Checked on every run:** a delay's causes add up to the delay, though what's left over goes to the
-booked running time. The search for cancellations only ends at a run that clears every day's backlog
-under the same passing order. It's greedy, so fewer might do.
+booked running time. Cancellations are only suggested if their run clears every day's backlog under
+the same passing order, and the services that are left keep every commitment. The search is greedy,
+so fewer might do.
 
 **Only tested:**
 - Speed limits, acceleration, braking, and that every service arrives. An independent audit checks
@@ -124,7 +167,9 @@ under the same passing order. It's greedy, so fewer might do.
 - Turns, changeovers, turnarounds and which train is blamed. On random plans, every run has to equal
   that of a slow, plain signaler (src/model.tests). How a restart's lost time is charged is tested
   by examples.
-- That canceling the suggested services gives the run that the search found.
+- That canceling the suggested services gives the run that the search found, and that no suggested
+  cancellation is needless.
+- That the search finds one allowed cancellation that would do, and doesn't give up too soon.
 - That no cancellation changes a deadline.
 - The plan reader, including which service returns as which, the choice of the best order, and the
   report.
