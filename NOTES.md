@@ -1,9 +1,9 @@
 # Notes
 
 ## Open questions about the spec
-- **Under `gap`, may a day's first or last service go if another like it is booked for the same
-  second?** Taken as yes, since the other runs both "at or before" and "at or after" it. One of them
-  always stays. The alternative is to keep both.
+- **Who goes first if trains with priority are waiting at both ends?** The ticket gives the turn to
+  each. Taken as the passing order deciding, as it does between two ordinary trains, whatever their
+  kinds. The alternative is the one that asked first.
 
 ## Rules that must always hold
 1. A signal section never holds two trains.
@@ -20,6 +20,9 @@
 9. No train is held for the turn of one that hasn't asked for the shared track, and every service
    arrives.
 10. No report shows or suggests cancellations that break a commitment.
+11. No ordinary train is admitted to the shared track while a train with priority is waiting at the
+    other end.
+12. Priority changes nothing in the report of a plan that has no `priority`.
 
 ## Other rules
 - Every train starts from rest at one station and stops at the other, with no calls between. The
@@ -33,8 +36,13 @@
   the shared track from when it first asks for it until it's admitted. Under every order, a train
   gives up its turn only to an opposing train that's waiting.
 - If both ends first ask in the same second, the down train asked first. So it takes a free track
-  even when it's the up train's turn.
-- A group is counted from the last change of direction, including trains that nobody waited for.
+  even when it's the up train's turn, or the up train has priority.
+- While a train of a kind that has `priority` is waiting, an ordinary train at the other end gives
+  way to it, under every order and in the search for cancellations. There's no limit to how many it
+  gives way to. A train with priority overtakes nothing, lends nothing to the trains ahead of it,
+  and still waits for the changeover.
+- A group is counted from the last change of direction, including trains with priority and trains
+  that nobody waited for.
 - A speed limit holds until the tail has left it, and a gradient is averaged over the train. Rolling
   and air resistance aren't modeled separately. A driver brakes for the worst gradient within a
   second's travel.
@@ -51,7 +59,11 @@
   where the train is left.
 - Commitments (`keep`, `gap` and `balance`) are judged against the plan as written, on all that
   `--cancel` and the suggestions take together, return workings included.
-- A `gap` or a `balance` may name a kind of train that has no services. It then forbids nothing.
+- Under `gap`, one of two like services that are booked for the same second may go, even at either
+  end of a day.
+- `priority` isn't a commitment, so it protects no service and brings up no WITH CANCELLATIONS.
+- A `gap`, a `balance` or a `priority` may name a kind of train that has no services. It then does
+  nothing.
 - A `--cancel` of an unknown service is reported ahead of a broken commitment.
 - No suggested cancellation is needless: put any one back, with its return working, and some day
   fails.
