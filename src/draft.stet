@@ -38,6 +38,7 @@ pub data Draft {
   tolerance: Seconds? = none,
   clear_by: List<Numbered<Seconds>> = [],
   commitments: List<Numbered<CommitmentEntry>> = [],
+  priorities: List<Numbered<Text>> = [],  // each names a kind of train
 }
 
 table Keyword | word: Str    | operands: Str {
@@ -55,6 +56,7 @@ table Keyword | word: Str    | operands: Str {
   keep        | "keep"       | "SERVICE"
   gap         | "gap"        | "TRAIN DURATION"
   balance     | "balance"    | "TRAIN"
+  priority    | "priority"   | "TRAIN"
 }
 
 // The words of one line that haven't been read yet. An option is written as name=value.
@@ -116,6 +118,7 @@ fn Draft.add(edit self, edit statement: Statement) {
     :keep => @commitments.push(statement.commitment(_ => :keep))
     :gap => @commitments.push(statement.commitment(rest => :gap(units.span(rest.next()))))
     :balance => @commitments.push(statement.commitment(_ => :balance))
+    :priority => @priorities.push(Numbered { line_number, value: statement.next() })
   }
 }
 

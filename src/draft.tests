@@ -52,6 +52,8 @@ test "a mistake is reported with its line" {
     ("gap unit", "the line ends too soon; write: gap TRAIN DURATION"),
     ("gap unit 1h", "expected a duration such as 45s or 6min, of under 1000 hours, but found '1h'"),
     ("balance unit 5min", "didn't expect '5min'; write: balance TRAIN"),
+    ("priority", "the line ends too soon; write: priority TRAIN"),
+    ("priority unit tram", "didn't expect 'tram'; write: priority TRAIN"),
     ("to \u{1b}[2J", "the line has a control character"),
   )
 

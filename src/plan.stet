@@ -133,12 +133,26 @@ fn check_extents(given: Draft, length: Int) {
   }
 }
 
+// The kinds of train, with priority given to those that the plan names.
+fn stocks_of(given: Draft) -> Map<Text, Stock> {
+  var stocks = given.stocks
+  for entry in given.priorities {
+    name = entry.value
+    edit stock = stocks.get(name) else fail blame(entry, "there's no train {name}")
+    if stock.has_priority { fail blame(entry, "'priority' is given twice for {name}") }
+    stock.has_priority = true
+  }
+
+  stocks
+}
+
 fn services_of(given: Draft, line: Line) -> List<Service> {
+  stocks = stocks_of(given)
   var journeys = Map<(Text, Direction), Frozen<Journey>>(), services = List<Service>()
   for entry in given.services {
     ServiceEntry { name, direction, departure, late_start, .. } = entry.value
-    stock = given.stocks.get(entry.value.stock)
-      else fail blame(entry, "there's no train {entry.value.stock}")
+    stock =
+      stocks.get(entry.value.stock) else fail blame(entry, "there's no train {entry.value.stock}")
     journey = journeys.get_or_insert_by(
       (stock.name, direction),
       () => Frozen.of(journey_of(entry, line, stock)),

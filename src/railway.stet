@@ -36,6 +36,7 @@ pub data Stock {
   acceleration: Rate,
   braking: Rate,
   power: Power? = none,
+  has_priority: Bool = false,
 }
 
 pub fn Line.length(self) -> Int { @start_of(@sections.size) }
