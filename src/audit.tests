@@ -103,11 +103,19 @@ fn check_room(line: Line, earlier: [Trace], train: Trace) {
   )
 }
 
-// A train that stands at the entry signal sees at most one group go ahead of it.
+// A train that stands at the entry signal sees at most one group go ahead of it, and after that
+// only trains with priority over it. If it has priority, it sees no ordinary train go.
 fn check_turn(line: Line, earlier: [Trace], train: Trace, group: Int) {
   single = sections_extent(line, line.shared_from, line.shared_to)
   entry = if train.direction is :down { single.low } else { train.line_length - single.high }
-  expect earlier.count(each => train.position(each.run.admitted) == entry) <= group
+  for index, other in earlier.filter(each => train.position(each.run.admitted) == entry) {
+    expect index < group or (other.stock.has_priority and not train.stock.has_priority)
+
+    // A train that has only just reached the signal may not have asked yet.
+    if train.stock.has_priority and train.speed(other.run.admitted) == 0 {
+      expect other.stock.has_priority
+    }
+  }
 }
 
 fn check_motion(line: Line, train: Trace) {

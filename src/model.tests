@@ -159,10 +159,19 @@ fn Model.obstacle(self, trip: Trip, is_entering: Bool) -> Cause? {
   groups = @admissions.chunks_by(event => event.direction)
   is_group_full = groups[groups.size - 1].size >= @group
   turn = if is_group_full { previous.direction.opposite() } else { previous.direction }
-  if turn != trip.direction and @waiting_train(turn) is some(rival) { return :opposing(rival) }
+  if @waiting_train(trip.direction.opposite()) is some(rival)
+      and @rank(rival, turn) > @rank(trip.service, turn) {
+    return :opposing(rival)
+  }
 
   cleared = try @clearances.last_where(event => event.direction != trip.direction)
   if @now - cleared.time < @plan.changeover { :changeover(cleared.service) } else { none }
+}
+
+// Of two waiting trains, the higher goes first. Priority counts for more than the order's turn.
+fn Model.rank(self, service: Size, turn: Direction) -> (Bool, Bool) {
+  booked = @plan.services[service]
+  (booked.journey.route.stock.has_priority, booked.direction == turn)
 }
 
 // Returns the train ahead, if those already admitted leave too few sections beyond the far end.

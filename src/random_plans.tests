@@ -66,6 +66,13 @@ pub fn committed_plan_text(seed: u32) -> Text {
   "{text}\n{promises.join("\n")}"
 }
 
+// Gives priority to one of a random plan's two kinds of train, or sometimes to both.
+pub fn with_priority(text: Str, seed: u32) -> Text {
+  var rng = random.new(~seed)
+  if rng.chance(0.1) { return "priority K1\n{text}\npriority K0" }
+  "{text}\npriority K{rng.below(2)}"
+}
+
 fn diagram_lines(edit rng: Rng, diagram: Int, start: Int = 0) -> List<Text> {
   (kind, first_way, last) = (rng.below(2), rng.below(2), rng.below(4))
   var lines = List<Text>(), minute = rng.below(4)

@@ -181,20 +181,22 @@ fn Simulation.reason_to_hold(self, direction: Direction, place: Size) -> Cause? 
 
   if @interlocking.refusal(direction, place) is some(refusal) { return cause_of(refusal) }
 
-  if @turns.must_yield(direction) and @waiting_at_entry(direction.opposite()) is some(rival) {
-    return :opposing(rival)
+  train = @side(direction).running[place]
+  if @waiting_at_entry(direction.opposite()) is some(rival)
+      and @turns.must_yield(direction, train.has_priority(), rival.has_priority()) {
+    return :opposing(rival.service)
   }
 
   clearance = try @side(direction.opposite()).last_clearance
   if @now < clearance.time + @plan.changeover { :changeover(clearance.service) } else { none }
 }
 
-// Returns the service that has asked for the shared track, and hasn't been admitted yet.
-fn Simulation.waiting_at_entry(self, direction: Direction) -> Size? {
+// Returns the train that has asked for the shared track, and hasn't been admitted yet.
+fn Simulation.waiting_at_entry(self, direction: Direction) -> read Train? {
   road = @interlocking.road(direction)
   place = try road.holds.find_where(hold => hold.front == road.signals.entry)
   train = @side(direction).running[place]
-  if train.is_held() { train.service } else { none }
+  if train.is_held() { train } else { none }
 }
 
 fn cause_of(refusal: Refusal) -> Cause {

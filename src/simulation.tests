@@ -150,6 +150,78 @@ test "a train is held at the entry until the long train ahead gives up its berth
   expect runs[1].admitted == runs[0].arrived()
 }
 
+// These kinds run just as the railcar does.
+const favored_kinds = """
+  train express length=100m speed=108km/h accel=0.5m/s2 brake=0.5m/s2
+  train mail length=100m speed=108km/h accel=0.5m/s2 brake=0.5m/s2
+  priority express
+  priority mail
+  """
+
+fn order_with_priority(timetable: Str, group: Group) -> Text {
+  plan = plan_with("{favored_kinds}\n{timetable}")
+  run(plan, plan.roster, group).runs.map(each => plan.services[each.service].name).join(" ")
+}
+
+test "an ordinary train gives way to any number with priority, which count in their group" {
+  (group, order) = each((1, "X1 X2 X3 U D"), (3, "X1 X2 X3 U D"), (4, "X1 X2 X3 D U"))
+  (way, other_way) = each(("down", "up"), ("up", "down"))
+  timetable = """
+    service X1 {way} express 08:00
+    service X2 {way} express 08:00
+    service X3 {way} express 08:00
+    service D {way} railcar 08:00
+    service U {other_way} railcar 08:00:30
+    """
+
+  expect order_with_priority(timetable, group) == order
+}
+
+test "the passing order decides between trains that both have priority" {
+  (group, order) = each((1, "D U X"), (2, "D X U"))
+  timetable = """
+    service D down railcar 08:00
+    service U up {each("express", "mail")} 08:01
+    service X down express 08:02
+    """
+
+  expect order_with_priority(timetable, group) == order
+}
+
+// A's changeover ends at 08:05:00, and B has been waiting for it. X asks 100 s after it leaves.
+test "a train with priority takes the turn up to the last second of a changeover" {
+  (way, other_way, departure, order) = each(
+    ("down", "up", "08:03:19", "A X B"),
+    ("down", "up", "08:03:20", "A X B"),
+    ("down", "up", "08:03:21", "A B X"),
+    ("up", "down", "08:03:19", "A X B"),
+    ("up", "down", "08:03:20", "A B X"),
+  )
+
+  timetable = """
+    service A {way} railcar 08:00
+    service B {other_way} railcar 08:01
+    service X {way} express {departure}
+    """
+
+  expect order_with_priority(timetable, 1) == order
+}
+
+// F clears at 08:05:20, and X asks 20 s into the changeover. It has no berth until F arrives.
+test "a train with priority keeps the turn while it waits for room to clear" {
+  runs = runs_of("""
+    {favored_kinds}
+    train freight length=1100m speed=72km/h accel=0.5m/s2 brake=0.5m/s2
+    service F down freight 08:00
+    service X down express 08:04
+    service U up railcar 08:01
+    """)
+
+  expect runs[1].causes() == [:no_room(0)]
+  expect runs[2].causes() == [:opposing(0), :changeover(0), :opposing(1), :changeover(1)]
+  expect runs[2].ledger.charges[1].seconds == 20
+}
+
 fn audit_random_plan(seed: u32) {
   plan = Plan.parse(random_plans.plan_text(seed))
   audit.check_rules(plan, plan.roster, run(plan, plan.roster, 1 + Int(seed) % 3))
@@ -176,6 +248,23 @@ test "trains move and are blamed just as a plain signaler would have them" (seed
 test "a plan at the ends of the ranges is run by the same rules" (seed: u32) {
   set_time_limit(120s)
   plan = Plan.parse(random_plans.extreme_plan_text(seed))
+  actual = run(plan, plan.roster, 1 + Int(seed) % 3)
+  audit.check_rules(plan, plan.roster, actual)
+  compare_with_model(plan, actual)
+}
+
+test "a plan with priority is run within the rules, and as a plain signaler would" (
+  seed: u32,
+  is_extreme: Bool,
+) {
+  set_time_limit(120s)
+  text = if is_extreme {
+    random_plans.extreme_plan_text(seed)
+  } else {
+    random_plans.plan_text(seed)
+  }
+
+  plan = Plan.parse(random_plans.with_priority(text, seed))
   actual = run(plan, plan.roster, 1 + Int(seed) % 3)
   audit.check_rules(plan, plan.roster, actual)
   compare_with_model(plan, actual)

@@ -31,6 +31,8 @@ pub fn Train.new(
   Train { service, motion: Motion(journey.route, stop), journey, departed: now, ledger }
 }
 
+pub fn Train.has_priority(self) -> Bool { @journey.route.stock.has_priority }
+
 pub fn Train.needs_next_section(self) -> Bool { @motion.is_checked(@journey.route) }
 
 pub fn Train.hold(edit self, cause: Cause) {
