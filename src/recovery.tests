@@ -41,6 +41,13 @@ test "the suggestions clear both days of a plan that runs past 27:00" (seed: u32
   check_suggestions(seed, start: second_day - 10 * 60)
 }
 
+test "the suggestions clear a plan with priority, by its rules" (seed: u32) {
+  set_time_limit(120s)
+  plan = Plan.parse(random_plans.with_priority(random_plans.plan_text(seed), seed))
+  group = 1 + Int(seed) % 3
+  check_proposal(plan, group, suggested(plan, group))
+}
+
 // In the first three plans, one for each passing order, two of the first choices are needless.
 test "every needless cancellation is taken back" {
   check_suggestions(each(180, 661, 1976, 28, 143))
