@@ -141,6 +141,15 @@ fn Simulation.signal(edit self, direction: Direction, place: Size) {
 
 // Gives a train its next section, or says why not.
 fn Simulation.request_section(edit self, direction: Direction, place: Size) -> Cause? {
+  require place < @interlocking.road(direction).holds.size
+
+  // No ordinary train is admitted while one with priority is waiting at the other end.
+  claim if (old self).is_at_entry(direction, place)
+      and not (old self).trains(direction)[place].journey.route.stock.has_priority
+      and (old self).has_priority_waiting(direction.opposite()) {
+    result is not none and @interlocking == old @interlocking
+  }
+
   signal = @interlocking.road(direction).holds[place].front
   if signal == @interlocking.road(direction).signals.last() {
     @side(direction).running[place].authorize(none)
@@ -161,6 +170,18 @@ fn Simulation.request_section(edit self, direction: Direction, place: Size) -> C
   none
 }
 
+// Whether a train's next section is the first of the shared track.
+spec fn Simulation.is_at_entry(self, direction: Direction, place: Size) -> Bool {
+  road = @interlocking.road(direction)
+  road.holds.get(place) is some(hold) and hold.front == road.signals.entry
+}
+
+spec fn Simulation.has_priority_waiting(self, direction: Direction) -> Bool {
+  any place, train in @trains(direction) {
+    train.journey.route.stock.has_priority and train.is_held() and @is_at_entry(direction, place)
+  }
+}
+
 spec fn Simulation.is_held_at_entry(self, direction: Direction, service: Size) -> Bool {
   signals = @interlocking.road(direction).signals
   any train in @trains(direction) {
@@ -177,6 +198,13 @@ fn Simulation.reason_to_hold(self, direction: Direction, place: Size) -> Cause? 
   // Safety aside, a train is only held for one that has been refused the shared track.
   claim if result is some(:opposing(rival)) and @interlocking.refusal(direction, place) is none {
     @is_held_at_entry(direction.opposite(), rival)
+  }
+
+  // A train with priority never gives way to an ordinary one.
+  claim if result is some(:opposing(_))
+      and @interlocking.refusal(direction, place) is none
+      and @trains(direction)[place].journey.route.stock.has_priority {
+    @has_priority_waiting(direction.opposite())
   }
 
   if @interlocking.refusal(direction, place) is some(refusal) { return cause_of(refusal) }
