@@ -69,6 +69,19 @@ A plan has one statement on each line, and `#` starts a comment. Distances are m
     tolerance 10min  # the delay from other trains that counts as a backlog
     clear-by 33:00   # when a day's backlog has to be gone; by default, its last booked departure
 
+## Priority
+
+    priority express  # a kind of train; this may stand anywhere in the plan, once for a kind
+
+While a train of that kind is waiting for the shared track, an ordinary train at the other end gives
+way to it, under every order and in the search for cancellations. So it may go after its own
+direction's group is full, or cut the other's short. It counts in a group like any other train. If
+the trains at both ends have priority, the passing order decides between them.
+
+It holds nobody up until it asks, and within a second the down train still asks first. It overtakes
+nothing, lends no priority to the trains ahead of it, and still waits for the changeover. `priority`
+isn't a commitment, so it doesn't protect a service from being canceled.
+
 ## Days and deadlines
 
 A service belongs to the day of its booked departure, however late it runs. Day 1 is everything
@@ -145,6 +158,9 @@ line once all of it is in, or that the run finishes. Those are tested.
   arrives after its own day's deadline. Putting that verdict into words is only tested.
 - A train gives up its turn only to an opposing one that's marked as held for the shared track. That
   it's marked just from when it asks until it's admitted is tested.
+- An ordinary train that asks for the shared track is refused while a train with priority is marked
+  as held for it at the other end. A train with priority gives up its turn only while another with
+  priority is marked as held there.
 - Given the plan once it has been read and the services that are left, each commitment is judged
   just as described above, and the one that's picked out is the first that's broken. The orders are
   only compared if what `--cancel` leaves keeps them all.
@@ -171,5 +187,5 @@ so fewer might do.
   cancellation is needless.
 - That the search finds one allowed cancellation that would do, and doesn't give up too soon.
 - That no cancellation changes a deadline.
-- The plan reader, including which service returns as which, the choice of the best order, and the
-  report.
+- The plan reader, including which service returns as which and which kinds have priority, the
+  choice of the best order, and the report.
