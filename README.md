@@ -113,9 +113,9 @@ Commitments are judged on all that `--cancel` and the suggestions take together,
 included. If `--cancel` breaks any, there's no report, and the first in the plan is named.
 
 There may be no way to clear every day, and the report then says that none was found. **The search
-can also miss a way that needs several cancellations.** It never fails if one allowed cancellation
-would do. Nor does it give up while one more could remove a train that fails its deadline, or one
-whose delay reached such a train.
+can also miss a way that needs several cancellations.** If one allowed cancellation would do, it
+always suggests something, though that may be a longer list. It doesn't give up while one more could
+remove a train that fails its deadline, or one whose delay reached such a train.
 
 If the plan has a commitment and none of the compared orders clears, the report adds this table:
 
@@ -132,60 +132,70 @@ before the suggestions.
 
 ## What's proved, and what isn't
 
-**Proved of where the trains are,** in every second and whatever the passing order asks for
-(src/safety.stet):
+The proofs start from the plan once it has been read, and stop short of the printed report.
+
+**Proved of where the trains are,** in every second and under every passing order (src/safety.stet):
 - No part of a train is in a signal section with another train in the same direction.
 - Opposing trains are never on the shared track together.
-- A train on the shared track has a berth of its own beyond the far end, which is long enough. It
-  and all the trains ahead of it would fit there, even if the far station took none of them.
+- A train on the shared track has a place of its own to stand beyond the far end. It and all the
+  trains ahead of it would fit there, even if the far station took none of them. Those trains may
+  still have to pass through its place, so it can be stopped on the shared track behind them.
 - A train never runs beyond the sections that it has been given, except into the far station, and it
   keeps each one until its tail has left.
 
-Those proofs start from the plan once it has been read, and end at the position that's recorded for
-each second. They don't say that a train's brakes could make each stop, that it's only taken off the
-line once all of it is in, or that the run finishes. Those are tested.
+That a train's brakes could make each stop, and that it stays on the line until all of it is in the
+station, are only tested.
 
-**Also proved:**
-- The interlocking refuses a section only if a safety rule forbids it, frees the sections behind a
-  tail, and moves every berth up when a train arrives. That it's asked at the right time is tested.
+**Proved of signals and turns:**
+- Turns and changeovers aside, a train is refused a section only if a safety rule forbids it.
+  Sections are freed behind a train's tail, and the places to stand move up when a train arrives.
+- A train gives up its turn only to an opposing one that's waiting.
+- An ordinary train is refused the shared track while a train with priority is waiting at the other
+  end. A train with priority gives up its turn only while another with priority is waiting there.
+
+It's only tested that each of these steps is taken at the right time, that a train counts as waiting
+from when it asks until it's admitted, and that a waiting train ever goes, even with priority.
+
+**Proved of deadlines:**
+- Each service's day and each day's deadline are worked out as described above. A `clear-by` is
+  refused if its day already has one, and only then.
+- A backlog is judged to clear exactly when no train that others have made more than `tolerance`
+  late arrives after the deadline. That holds for each day and for the whole plan. Looking up the
+  right day's deadline for a train, and working out who delayed it, are only tested.
+
+**Proved of cancellations:**
 - Canceling removes each named service and its return working, keeps the other services in order,
   and lists just those that went. A return working that's named along with its service takes
   nothing more. Each service that's left starts at the station where its train is.
-- Given the booked departures, each one's day and each day's deadline are as described above, and a
-  `clear-by` is refused just if its day already has one.
-- Given the deadlines, the delays and their causes, the backlog of the plan, or of one day, is
-  judged to clear just if none of its trains that others have made more than `tolerance` late
-  arrives after its own day's deadline. Putting that verdict into words is only tested.
-- A train gives up its turn only to an opposing one that's marked as held for the shared track. That
-  it's marked just from when it asks until it's admitted is tested.
-- An ordinary train that asks for the shared track is refused while a train with priority is marked
-  as held for it at the other end. A train with priority gives up its turn only while another with
-  priority is marked as held there.
-- Given the plan once it has been read and the services that are left, each commitment is judged
-  just as described above, and the one that's picked out is the first that's broken. The orders are
-  only compared if what `--cancel` leaves keeps them all.
-- While a `gap` is kept, every service of that kind either runs, or has one like it that's booked
-  that day, no earlier and within the gap. While a `balance` is kept, a train of that kind that has
-  finished its services is where the plan would have left it.
+- Each commitment is judged as described above. The orders aren't compared if `--cancel` breaks any,
+  and the one that's picked out is the first that's broken.
+- While a `gap` is kept, every service of that kind either stays, or has one like it that's booked
+  that day, no earlier and within the gap. The trains may run further apart than they're booked.
+- While a `balance` is kept, a train of that kind that has finished its services is where the plan
+  would have left it.
 - The search never reports that it found nothing for a plan with no commitment.
 
-**Checked on every run:** a delay's causes add up to the delay, though what's left over goes to the
-booked running time. Cancellations are only suggested if their run clears every day's backlog under
-the same passing order, and the services that are left keep every commitment. The search is greedy,
-so fewer might do.
+These are about the list of services that are left. That just those services are then run is only
+tested.
 
-**Only tested:**
+**Checked on every run:**
+- A delay's causes add up to the delay, though what's left over goes to the booked running time.
+- Cancellations are only suggested if the search's own run clears every day's backlog under the same
+  passing order, and the services that are left keep every commitment. **They may not be the
+  fewest:** the search can suggest several where one would do.
+
+**Also only tested:**
 - Speed limits, acceleration, braking, and that every service arrives. An independent audit checks
   these on random plans, from where each train was in each second, and also that no lost time hides
   in the booked running time.
 - That a train is no slower than it has to be. On random lines, a clear run has to be within a few
   seconds of the textbook's (src/textbook.tests), and the same however the gradients are split up.
-- Turns, changeovers, turnarounds and which train is blamed. On random plans, every run has to equal
-  that of a slow, plain signaler (src/model.tests). How a restart's lost time is charged is tested
-  by examples.
-- That canceling the suggested services gives the run that the search found, and that no suggested
-  cancellation is needless.
-- That the search finds one allowed cancellation that would do, and doesn't give up too soon.
+- Whose turn it is, changeovers, turnarounds and which train is blamed. On random plans, every run
+  has to equal that of a slow, plain signaler (src/model.tests). How a restart's lost time is
+  charged is tested by examples.
+- That canceling the suggested services gives the run that the search found, and that some day fails
+  if any one of those cancellations is taken back.
+- That the search gives up no sooner than is described under Commitments.
 - That no cancellation changes a deadline.
 - The plan reader, including which service returns as which and which kinds have priority, the
   choice of the best order, and the report.
