@@ -1,9 +1,7 @@
 # Notes
 
 ## Open questions about the spec
-- **Who goes first if trains with priority are waiting at both ends?** The ticket gives the turn to
-  each. Taken as the passing order deciding, as it does between two ordinary trains, whatever their
-  kinds. The alternative is the one that asked first.
+None.
 
 ## Rules that must always hold
 1. A signal section never holds two trains.
@@ -40,7 +38,7 @@
 - While a train of a kind that has `priority` is waiting, an ordinary train at the other end gives
   way to it, under every order and in the search for cancellations. There's no limit to how many it
   gives way to. A train with priority overtakes nothing, lends nothing to the trains ahead of it,
-  and still waits for the changeover.
+  and still waits for the changeover. With priority at both ends, the passing order decides.
 - A group is counted from the last change of direction, including trains with priority and trains
   that nobody waited for.
 - A speed limit holds until the tail has left it, and a gradient is averaged over the train. Rolling

@@ -1,5 +1,7 @@
 # Reviews
 
+The owner has since settled every question below. README.md and NOTES.md say what holds today.
+
 ## 2027-01-08, at ed8f82c
 
 **No bug found.** Four gaps that README.md or NOTES.md names could hurt a planner, and are below.
