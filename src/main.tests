@@ -826,6 +826,47 @@ test "a priority for an unknown train, or a second for the same one, is a mistak
   })
 }
 
+const harden_head = """
+  from Ashby
+  to Brigg
+  section A1 1100m 100km/h
+  section A2 900m 100km/h
+  section A3 800m 100km/h
+  section S1 1400m 80km/h shared
+  section S2 1300m 80km/h shared
+  section S3 1500m 80km/h shared
+  section B2 900m 100km/h
+  section B1 1100m 100km/h
+  gradient 2km 5.5km 1.2%
+  gradient 6.5km 8.5km -0.8%
+  limit 4.4km 5.2km 30km/h
+  limit 2.8km 2.9km 40km/h up
+  limit 6.9km 7km 40km/h up
+  train local length=69m speed=120km/h accel=0.7m/s2 brake=0.7m/s2 power=5.5kW/t
+  train express length=230m speed=200km/h accel=0.5m/s2 brake=0.6m/s2 power=7kW/t
+  train stone length=520m speed=75km/h accel=0.22m/s2 brake=0.35m/s2 power=1.2kW/t
+  train crane length=200m speed=15km/h accel=0.2m/s2 brake=0.3m/s2
+  turnaround 6min
+  changeover 45s
+  tolerance 10min
+  """
+
+test "the verdict's reason allows for slack in a booking" with scenarios {
+  timetable = """
+    service X down crane 08:00
+    service U up local 08:11 arrives=08:30
+    """
+
+  with_line(harden_head, timetable, () => {
+    expect part_of("plan --group 2", "PASSING").ends_with("7m05s  7m05s  none")
+    expect part_of("plan --group 2", "HOW").ends_with("X cost U 17m03s")
+    expect part_of("plan --group 2", "SUGGESTED") == """
+      SUGGESTED CANCELLATIONS (alternating)
+      None, since no train arrives after 08:11:00 with delay and knock-on delay both over 10m00s.
+      """
+  })
+}
+
 test "a mistake is reported with its own exit code, and no report" with scenarios {
   with_plan("service D down tram 08:00", () => {
     expect run_command("plan")
