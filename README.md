@@ -87,7 +87,9 @@ isn't a commitment, so it doesn't protect a service from being canceled.
 A service belongs to the day of its booked departure, however late it runs. Day 1 is everything
 before 27:00, day 2 starts at 27:00, day 3 at 51:00, and so on. Only days with services count. The
 backlog fails to clear if any train that others have made more than `tolerance` late arrives after
-its own day's deadline. If a plan has several days, the report names them:
+its own day's deadline. Slack in a booking can absorb knock-on delay, so a train counts only if its
+delay and its knock-on delay are both over `tolerance`. If a plan has several days, the report names
+them:
 
     day 1 clears at 08:08:56, day 2 overruns to 32:08:56
 

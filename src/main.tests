@@ -138,7 +138,7 @@ test "no cancellation is suggested for a backlog that clears" with scenarios {
   with_plan(meeting, () => {
     expect part_of("plan", "SUGGESTED") == """
       SUGGESTED CANCELLATIONS (alternating)
-      None, since no train arrives after 08:12:00 with over 10m00s of knock-on delay.
+      None, since no train arrives after 08:12:00 with delay and knock-on delay both over 10m00s.
       """
   })
 }
@@ -147,7 +147,7 @@ test "a suggestion says where it leaves a train" with scenarios {
   with_plan("{meeting}\ntolerance 1min", () => {
     expect part_of("plan", "SUGGESTED") == """
       SUGGESTED CANCELLATIONS (alternating)
-      The backlog won't clear: 1 train arrives after 08:12:00 with over 1m00s of knock-on delay.
+      The backlog won't clear: 1 train arrives after 08:12:00 with delay and knock-on delay both over 1m00s.
         Cancel D (08:00 from Ash), which has no return working, so its train is left at Ash.
       With 1 service canceled it clears, and the total delay goes from 6m09s to 0s.
       """
@@ -251,7 +251,7 @@ test "a quiet second day doesn't hide the first day's backlog" with scenarios {
       """
     expect part_of("plan --group 2", "SUGGESTED") == """
       SUGGESTED CANCELLATIONS (alternating)
-      The backlog won't clear on day 1: 1 train arrives after 08:01:00 with over 1m00s of knock-on delay.
+      The backlog won't clear on day 1: 1 train arrives after 08:01:00 with delay and knock-on delay both over 1m00s.
         Cancel D1 (08:00 from Ash), which has no return working, so its train is left at Ash.
       With 1 service canceled it clears, and the total delay goes from 2m04s to 0s.
       """
@@ -276,8 +276,8 @@ test "each day that fails has a line, and one list clears them all" with scenari
       """
     expect part_of("plan --group 2", "SUGGESTED") == """
       SUGGESTED CANCELLATIONS (alternating)
-      The backlog won't clear on day 1: 1 train arrives after 26:59:59 with over 1m00s of knock-on delay.
-      The backlog won't clear on day 3: 1 train arrives after 56:01:00 with over 1m00s of knock-on delay.
+      The backlog won't clear on day 1: 1 train arrives after 26:59:59 with delay and knock-on delay both over 1m00s.
+      The backlog won't clear on day 3: 1 train arrives after 56:01:00 with delay and knock-on delay both over 1m00s.
         Cancel D1 (26:59 from Ash), which has no return working, so its train is left at Ash.
         Cancel D2 (56:00 from Ash), which has no return working, so its train is left at Ash.
       With 2 services canceled it clears, and the total delay goes from 4m09s to 0s.
@@ -302,7 +302,7 @@ test "a cancellation doesn't move its day's deadline" with scenarios {
       """
     expect part_of("plan --group 2 --cancel D2", "SUGGESTED") == """
       SUGGESTED CANCELLATIONS (alternating)
-      None, since no train arrives after its day's deadline (26:59:00, 28:00:00) with over 1m00s of knock-on delay.
+      None, since no train arrives after its day's deadline (26:59:00, 28:00:00) with delay and knock-on delay both over 1m00s.
       """
     expect part_of("plan --cancel U1 --cancel D2", "SUGGESTED").contains("(26:59:00, 28:00:00)")
   })
@@ -325,7 +325,7 @@ test "a plan of one day doesn't name it, even if it isn't day 1" with scenarios 
       """
     expect part_of("plan --group 2", "SUGGESTED") == """
       SUGGESTED CANCELLATIONS (alternating)
-      None, since no train arrives after 60:00:00 with over 1m00s of knock-on delay.
+      None, since no train arrives after 60:00:00 with delay and knock-on delay both over 1m00s.
       """
   })
 }
@@ -351,7 +351,7 @@ test "one day's backlog can clear while another's overruns" with scenarios {
       """
     expect part_of("plan --group 2", "SUGGESTED") == """
       SUGGESTED CANCELLATIONS (alternating)
-      The backlog won't clear on day 2: 1 train arrives after 32:05:00 with over 1m00s of knock-on delay.
+      The backlog won't clear on day 2: 1 train arrives after 32:05:00 with delay and knock-on delay both over 1m00s.
         Cancel D2 (32:00 from Ash), which has no return working, so its train is left at Ash.
       With 1 service canceled it clears, and the total delay goes from 4m08s to 2m04s.
       """
@@ -413,7 +413,7 @@ test "a suggestion doesn't take a kept service as its return working" with scena
   with_line(quarry_head, "{two_round_trips}\nkeep U2", () => {
     expect part_of("plan --group 2", "SUGGESTED") == """
       SUGGESTED CANCELLATIONS (alternating)
-      The backlog won't clear: 1 train arrives after 08:05:00 with over 1m00s of knock-on delay.
+      The backlog won't clear: 1 train arrives after 08:05:00 with delay and knock-on delay both over 1m00s.
         Cancel U1 (08:01 from Bay), and its return working D2 (08:45 from Ash).
       With 2 services canceled it clears, and the total delay goes from 2m04s to 0s.
       """
@@ -433,7 +433,7 @@ test "a service that delayed nobody goes, to take its return working with it" wi
   with_line(quarry_head, timetable, () => {
     expect part_of("plan --group 2", "SUGGESTED") == """
       SUGGESTED CANCELLATIONS (alternating)
-      The backlog won't clear: 1 train arrives after 08:02:00 with over 1m00s of knock-on delay.
+      The backlog won't clear: 1 train arrives after 08:02:00 with delay and knock-on delay both over 1m00s.
         Cancel F1 (07:30 from Ash), and its return working F2 (08:00 from Bay).
       With 2 services canceled it clears, and the total delay goes from 2m31s to 0s.
       """
@@ -445,7 +445,7 @@ test "a gap is judged on the planner's cancellations and the suggestions togethe
     expect part_of("plan --group 2", "SUGGESTED").contains("Cancel D3")
     expect part_of("plan --group 2 --cancel D2", "SUGGESTED") == """
       SUGGESTED CANCELLATIONS (alternating)
-      The backlog won't clear: 1 train arrives after 08:05:00 with over 1m00s of knock-on delay.
+      The backlog won't clear: 1 train arrives after 08:05:00 with delay and knock-on delay both over 1m00s.
         Cancel U2 (08:01 from Bay), which has no return working, so its train is left at Bay.
       With 1 service canceled it clears, and the total delay goes from 2m04s to 0s.
       """
@@ -467,7 +467,7 @@ test "commitments may leave no way to clear the backlog" with scenarios {
   with_line(quarry_head, nothing_to_spare, () => {
     expect part_of("plan --group 2", "SUGGESTED") == """
       SUGGESTED CANCELLATIONS (alternating)
-      The backlog won't clear on day 1: 1 train arrives after 26:50:00 with over 1m00s of knock-on delay.
+      The backlog won't clear on day 1: 1 train arrives after 26:50:00 with delay and knock-on delay both over 1m00s.
       No cancellations were found that clear it and keep every commitment.
       """
   })
@@ -516,7 +516,7 @@ test "the best order cancels the fewest services, even if it leaves more delay" 
     expect part_of("plan --group 2", "DELAYS").contains("\nD2 ")
     expect part_of("plan --group 2", "SUGGESTED") == """
       SUGGESTED CANCELLATIONS (alternating)
-      The backlog won't clear: 3 trains arrive after 08:10:00 with over 4m00s of knock-on delay.
+      The backlog won't clear: 3 trains arrive after 08:10:00 with delay and knock-on delay both over 4m00s.
         Cancel D2 (08:07 from Ash), which has no return working, so its train is left at Ash.
       With 1 service canceled it clears, and the total delay goes from 16m10s to 7m41s.
       """
@@ -792,7 +792,7 @@ test "priority applies in the search for cancellations" with scenarios {
       """
     expect part_of("plan --group 2", "SUGGESTED") == """
       SUGGESTED CANCELLATIONS (groups of 2)
-      The backlog won't clear: 1 train arrives after 08:16:00 with over 3m00s of knock-on delay.
+      The backlog won't clear: 1 train arrives after 08:16:00 with delay and knock-on delay both over 3m00s.
         Cancel U1 (08:12 from Bay), which has no return working, so its train is left at Bay.
       With 1 service canceled it clears, and the total delay goes from 15m16s to 8m12s.
       """

@@ -151,7 +151,7 @@ fn failing_days(plan: Plan, outcome: Outcome) -> Text {
 }
 
 fn too_late(plan: Plan, deadline: Str) -> Text {
-  "after {deadline} with over {span_text(plan.tolerance)} of knock-on delay"
+  "after {deadline} with delay and knock-on delay both over {span_text(plan.tolerance)}"
 }
 
 fn cancellation_list(plan: Plan, cancellations: [Cancellation]) -> Text {
