@@ -358,6 +358,31 @@ test "one day's backlog can clear while another's overruns" with scenarios {
   })
 }
 
+test "a clear-by at the next day's first departure is for the day before" with scenarios {
+  timetable = """
+    service D1 down local 08:00
+    service U1 up local 08:01
+    service D2 down local 32:00
+    service U2 up local 32:01
+    service D3 down local 33:00
+    tolerance 1min
+    clear-by 32:00
+    """
+
+  with_line(local_head, timetable, () => {
+    expect part_of("plan --group 2", "PASSING") == """
+      PASSING ORDERS
+      Order        Late trains  Total delay  Worst  Backlog
+      alternating            2        4m08s  2m04s  day 1 clears at 08:08:56, day 2 clears at 32:08:56  <- best
+      groups of 2            2        4m08s  2m04s  day 1 clears at 08:08:56, day 2 clears at 32:08:56
+      """
+    expect part_of("plan --group 2", "SUGGESTED") == """
+      SUGGESTED CANCELLATIONS (alternating)
+      None, since no train arrives after its day's deadline (32:00:00, 33:00:00) with delay and knock-on delay both over 1m00s.
+      """
+  })
+}
+
 test "a day can't have two deadlines" with scenarios {
   timetable = """
     service D1 down local 08:00
