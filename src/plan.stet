@@ -222,6 +222,15 @@ fn deadlines_of(departures: [Int], clear_by: [Numbered<Seconds>]) -> Map<Int, In
     }
   }
 
+  // No clear-by makes a later day clear before its first train has left.
+  claim if succeeds {
+    every day, deadline in result {
+      days.last_departures(departures).get(day) == deadline
+        or (every departure in departures { day <= days.day_of(departure) })
+        or any departure in departures { days.day_of(departure) == day and departure < deadline }
+    }
+  }
+
   var deadlines = days.last_departures(departures), replaced = Set<Int>()
   for index, entry in clear_by {
     invariant every day: Int {
