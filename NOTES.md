@@ -79,8 +79,9 @@ None.
 - A service belongs to the day of its booked departure, however late it runs. Day 1 is everything
   before 27:00, day 2 starts at 27:00, day 3 at 51:00, and so on. Only days with services count.
 - A day's deadline is its last booked departure, unless a `clear-by` replaces it. A `clear-by` is
-  for the day of the last service booked to depart at or before its time, or else for the first day.
-  A second for the same day is a mistake, whose message names the day even in a plan of one day.
+  for the day of the last service booked to depart strictly before its time, or else for the first
+  day. A second for the same day is a mistake, whose message names the day even in a plan of one
+  day.
 - Days and deadlines come from the plan as written. No cancellation changes them.
 - The backlog fails to clear if any train that others have made more than `tolerance` late arrives
   after its own day's deadline. Long delays that are over by then lead to no cancellations.

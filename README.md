@@ -95,8 +95,8 @@ them:
 
 A day's deadline is its last booked departure, unless a `clear-by` replaces it. No cancellation
 changes it. You can give one `clear-by` for each day, in any order. It's for the day of the last
-service booked to depart at or before its time, or for the first day if there's none. So a deadline
-can't reach the next day's first departure: a `clear-by` that late is for that later day.
+service booked to depart strictly before its time, or for the first day if there's none. So a
+deadline can be as late as the next day's first departure, but a later `clear-by` is for that day.
 
 ## Commitments
 
@@ -161,6 +161,8 @@ from when it asks until it's admitted, and that a waiting train ever goes, even 
 **Proved of deadlines:**
 - Each service's day and each day's deadline are worked out as described above. A `clear-by` is
   refused if its day already has one, and only then.
+- No `clear-by` brings a day's deadline forward to its first departure or earlier, unless it's the
+  plan's first day.
 - A backlog is judged to clear exactly when no train that others have made more than `tolerance`
   late arrives after the deadline. That holds for each day and for the whole plan. Looking up the
   right day's deadline for a train, and working out who delayed it, are only tested.

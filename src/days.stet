@@ -27,16 +27,16 @@ pub fn last_departures(departures: [Int]) -> Map<Int, Int> {
 
 // Returns the day that a `clear-by` at this time is for.
 pub fn day_to_clear(departures: [Int], time: Int) -> Int {
-  // It's the latest day that has begun its services, or else the first.
+  // It's the latest day that has begun its services before then, or else the first.
   claim any departure in departures {
     day_of(departure) == result
-      and (departure <= time or every other in departures { departure <= other })
+      and (departure < time or every other in departures { departure <= other })
   }
 
   claim every departure in departures {
-    if day_of(departure) > result { time < departure }
+    if day_of(departure) > result { time <= departure }
   }
 
   first = departures.min() else panic("a plan has no services")
-  day_of(departures.filter(departure => departure <= time).max() else first)
+  day_of(departures.filter(departure => departure < time).max() else first)
 }

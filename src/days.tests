@@ -17,7 +17,15 @@ test "only days with services count, and each ends with its last departure" {
   expect latest.values() == [34 * 3600, 80 * 3600]
 }
 
-test "a clear-by is for the day of the last departure up to its time, or else the first day" {
-  (time, day) = each(("00:00", 2), ("33:00", 2), ("74:59:59", 2), ("75:00", 4), ("999:00", 4))
+test "a clear-by is for the day of the last departure before its time, or else the first day" {
+  (time, day) = each(
+    ("00:00", 2),
+    ("32:00", 2),
+    ("33:00", 2),
+    ("74:59:59", 2),
+    ("75:00", 2),
+    ("75:00:01", 4),
+    ("999:00", 4),
+  )
   expect day_to_clear(sample_departures(), clock(time)) == day
 }

@@ -217,7 +217,7 @@ fn deadlines_of(departures: [Int], clear_by: [Numbered<Seconds>]) -> Map<Int, In
   claim if succeeds {
     every day, deadline in result {
       every departure in departures {
-        if days.day_of(departure) > day { deadline < departure }
+        if days.day_of(departure) > day { deadline <= departure }
       }
     }
   }

@@ -25,7 +25,8 @@ test "each day may have a clear-by, wherever it's written" {
   (before, after, expected) = each(
     ("", "", "08:00 56:00"),
     ("clear-by 55:59", "", "55:59 56:00"),
-    ("clear-by 07:00", "clear-by 56:00", "07:00 56:00"),
+    ("clear-by 56:00", "", "56:00 56:00"),
+    ("clear-by 07:00", "clear-by 56:01", "07:00 56:01"),
     ("clear-by 99:00", "clear-by 30:00", "30:00 99:00"),
   )
 
@@ -37,7 +38,8 @@ test "each day may have a clear-by, wherever it's written" {
 test "a second clear-by for a day is a mistake on its line" {
   (services, first, second, day) = each(
     (two_days, "07:00", "55:59", 1),
-    (two_days, "99:00", "56:00", 3),
+    (two_days, "07:00", "56:00", 1),
+    (two_days, "99:00", "56:00:01", 3),
     (round_trip, "08:20", "08:20", 1),
   )
 
