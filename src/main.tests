@@ -892,6 +892,77 @@ test "the verdict's reason allows for slack in a booking" with scenarios {
   })
 }
 
+const saturday_morning = """
+  clear-by 10:00
+  service 2B01 down local 08:00 arrives=08:07 returns=2A02
+  service 2A02 up local 08:20 arrives=08:27 returns=2B09
+  service 2B03 down local 08:15 arrives=08:22 returns=2A04
+  service 2A04 up local 08:35 arrives=08:42 returns=2B11
+  service 2B05 down local 08:30 arrives=08:37 returns=2A06
+  service 2A06 up local 08:50 arrives=08:57 returns=2B13
+  service 2B07 down local 08:45 arrives=08:52 returns=2A08
+  service 2A08 up local 09:05 arrives=09:12 returns=2B15
+  service 2B09 down local 09:00 arrives=09:07 returns=2A10
+  service 2A10 up local 09:20 arrives=09:27
+  service 2B11 down local 09:15 arrives=09:22 returns=2A12
+  service 2A12 up local 09:35 arrives=09:42
+  service 2B13 down local 09:30 arrives=09:37 returns=2A14
+  service 2A14 up local 09:50 arrives=09:57
+  service 2B15 down local 09:45 arrives=09:52 returns=2A16
+  service 2A16 up local 10:05 arrives=10:12
+  service 1B51 down express 08:05 returns=1A52
+  service 1A52 up express 08:26 returns=1B55
+  service 1B53 down express 08:35 returns=1A54
+  service 1A54 up express 08:56 returns=1B57
+  service 1B55 down express 09:05 returns=1A56
+  service 1A56 up express 09:26
+  service 1B57 down express 09:35 returns=1A58
+  service 1A58 up express 09:56
+  service 6M70 down stone 08:22 late=12min returns=6M71
+  service 6M71 up stone 09:40
+  """
+
+test "the options to try take the place of the planner's own, and clear the backlog"
+    with scenarios {
+  with_line(harden_head, saturday_morning, () => {
+    expect part_of("plan --show 1 --cancel 2B11", "SUGGESTED") == """
+      SUGGESTED CANCELLATIONS (alternating)
+      The backlog won't clear: 3 trains arrive after 10:00:00 with delay and knock-on delay both over 10m00s.
+        Cancel 2A04 (08:35 from Brigg), which has no return working, so its train is left at Brigg.
+      With 1 service canceled it clears, and the total delay goes from 243m02s to 116m24s.
+      To try it, use --show 1 --cancel 2A04 --cancel 2B11 --cancel 2A12
+      """
+    advice = "plan --show 1 --cancel 2A04 --cancel 2B11 --cancel 2A12"
+    expect part_of(advice, "PASSING")
+      .contains("alternating           23      116m24s  13m15s  none")
+    expect part_of(advice, "SUGGESTED") == """
+      SUGGESTED CANCELLATIONS (alternating)
+      None, since no train arrives after 10:00:00 with delay and knock-on delay both over 10m00s.
+      """
+  })
+}
+
+test "the options go by booked time and then as written, and a dashed name is joined"
+    with scenarios {
+  timetable = """
+    service Z down local 09:00
+    service A up local 09:00
+    service -X down local 08:00
+    service U1 up local 08:01
+    service it's up local 07:00 returns=B
+    service B down local 09:00
+    tolerance 1min
+    clear-by 08:05
+    keep U1
+    """
+
+  with_line(local_head, timetable, () => {
+    expect part_of(`plan --show 7 --cancel A --cancel "it's" --cancel Z`, "SUGGESTED").ends_with(
+      "\nTo try it, use --show 7 --cancel it's --cancel=-X --cancel Z --cancel A --cancel B"
+    )
+  })
+}
+
 test "a mistake is reported with its own exit code, and no report" with scenarios {
   with_plan("service D down tram 08:00", () => {
     expect run_command("plan")
