@@ -1,5 +1,6 @@
 // These tests run the real main on a simulated machine.
 import server/scenarios { CommandResult, run_command }
+import ./random_plans
 import ./samples { plan_head }
 import ./simulation
 
@@ -960,6 +961,52 @@ test "the options go by booked time and then as written, and a dashed name is jo
     expect part_of(`plan --show 7 --cancel A --cancel "it's" --cancel Z`, "SUGGESTED").ends_with(
       "\nTo try it, use --show 7 --cancel it's --cancel=-X --cancel Z --cancel A --cancel B"
     )
+  })
+}
+
+// Every service that a report lists as canceled, by the planner or in its suggestions.
+fn canceled_in(printed: Str) -> Set<Text> {
+  var names = Set<Text>()
+  for line in printed.lines() {
+    words = line.words().list()
+    if words is ["Cancel", name, ..] { names.add(name) }
+    if words is ["Cancel", _, _, _, _, "and", "its", "return", "working", name, ..] {
+      names.add(name)
+    }
+  }
+
+  names
+}
+
+test "on any plan, the advice cancels just what it names, keeps every commitment and clears" (
+  seed: u32,
+  own: u8?,
+  has_commitments: Bool,
+) with scenarios {
+  set_time_limit(120s)
+  drawn = if has_commitments {
+    random_plans.committed_plan_text(seed)
+  } else {
+    random_plans.plan_text(seed)
+  }
+
+  text = drawn.replace("T1.", "-T1.")
+  services = Plan.parse(text).services
+  cancel = own.map(pick => "--cancel={services[Int(pick) % services.size].name}") else ""
+  with_line(text, "", () => {
+    before = run_command("plan --group 1 --show {1 + Int(seed) % 3} {cancel}")
+    if before.exit_code != 0 { expect before.stderr.contains("--cancel breaks") }
+    expect before.stdout.contains("To try it") == before.stdout.contains("canceled it clears")
+    (_, some(advice)) = before.stdout.cut_text("To try it, use ") else return
+    options = advice.trim()
+
+    after = run_command("plan --group 1 {options}")
+    expect (after.exit_code, after.stderr) == (0, "")
+    expect after.stdout.contains("\nNone, since")
+
+    named = options.replace("--cancel=", "--cancel ").split_text(" --cancel ").list()[1..]
+    expect canceled_in(before.stdout) == Set.of(named.map(name => "{name}"))
+    expect canceled_in(after.stdout) == canceled_in(before.stdout)
   })
 }
 
