@@ -21,6 +21,8 @@ None.
 11. No ordinary train is admitted to the shared track while a train with priority is waiting at the
     other end.
 12. Priority changes nothing in the report of a plan that has no `priority`.
+13. The options in "To try it" cancel just the services that they name, break no commitment, and
+    clear every day.
 
 ## Other rules
 - Every train starts from rest at one station and stops at the other, with no calls between. The
@@ -53,6 +55,8 @@ None.
 - Suggested cancellations are chosen one at a time, since fewer of them are worth a longer search.
 - Suggestions start from what `--cancel` has left, so a suggested service's return working is the
   next one that its train still has.
+- "To try it" names services by booked departure, and then as written. A name that starts with a
+  dash is joined, as `--cancel=-X`.
 - A train's last service may be canceled alone, unless a commitment forbids it. The report then says
   where the train is left.
 - Commitments (`keep`, `gap` and `balance`) are judged against the plan as written, on all that

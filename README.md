@@ -12,8 +12,13 @@ causes, how the delays spread, and what to cancel if the backlog won't clear.
     tmp/singletrack examples/harden.plan --cancel 6M70    # without a service and its return
     tmp/singletrack examples/harden.plan --width 40 --minutes 1    # another scale for the chart
 
-To try suggestions along with your own `--cancel`, name every service in both lists, including the
-return workings.
+A report that suggests cancellations ends with the options that run them. Use those in place of your
+own `--show` and `--cancel`, since adding to your own can bring a canceled service back:
+
+    To try it, use --show 1 --cancel 2A04 --cancel 2B11 --cancel 2A12
+
+They name every service that your `--cancel` and the suggestions take, with the return workings.
+Names aren't quoted for the shell.
 
 Each suggestion is found by trying the timetable many times over. That takes seconds for a few dozen
 cancellations, but minutes if a weekend needs hundreds, or if more than ten or so days won't clear.
@@ -199,6 +204,8 @@ tested.
   charged is tested by examples.
 - That canceling the suggested services gives the run that the search found, and that some day fails
   if any one of those cancellations is taken back.
+- That the options in "To try it" cancel just the services that they name, keep every commitment and
+  clear every day. On random plans, they're given back to the command.
 - That the search gives up no sooner than is described under Commitments.
 - That no cancellation changes a deadline.
 - The plan reader, including which service returns as which and which kinds have priority, the

@@ -151,6 +151,7 @@ test "a suggestion says where it leaves a train" with scenarios {
       The backlog won't clear: 1 train arrives after 08:12:00 with delay and knock-on delay both over 1m00s.
         Cancel D (08:00 from Ash), which has no return working, so its train is left at Ash.
       With 1 service canceled it clears, and the total delay goes from 6m09s to 0s.
+      To try it, use --show 1 --cancel D
       """
   })
 }
@@ -255,6 +256,7 @@ test "a quiet second day doesn't hide the first day's backlog" with scenarios {
       The backlog won't clear on day 1: 1 train arrives after 08:01:00 with delay and knock-on delay both over 1m00s.
         Cancel D1 (08:00 from Ash), which has no return working, so its train is left at Ash.
       With 1 service canceled it clears, and the total delay goes from 2m04s to 0s.
+      To try it, use --show 1 --cancel D1
       """
   })
 }
@@ -282,6 +284,7 @@ test "each day that fails has a line, and one list clears them all" with scenari
         Cancel D1 (26:59 from Ash), which has no return working, so its train is left at Ash.
         Cancel D2 (56:00 from Ash), which has no return working, so its train is left at Ash.
       With 2 services canceled it clears, and the total delay goes from 4m09s to 0s.
+      To try it, use --show 1 --cancel D1 --cancel D2
       """
   })
 }
@@ -355,6 +358,7 @@ test "one day's backlog can clear while another's overruns" with scenarios {
       The backlog won't clear on day 2: 1 train arrives after 32:05:00 with delay and knock-on delay both over 1m00s.
         Cancel D2 (32:00 from Ash), which has no return working, so its train is left at Ash.
       With 1 service canceled it clears, and the total delay goes from 4m08s to 2m04s.
+      To try it, use --show 1 --cancel D2
       """
   })
 }
@@ -442,6 +446,7 @@ test "a suggestion doesn't take a kept service as its return working" with scena
       The backlog won't clear: 1 train arrives after 08:05:00 with delay and knock-on delay both over 1m00s.
         Cancel U1 (08:01 from Bay), and its return working D2 (08:45 from Ash).
       With 2 services canceled it clears, and the total delay goes from 2m04s to 0s.
+      To try it, use --show 1 --cancel U1 --cancel D2
       """
   })
 }
@@ -462,6 +467,7 @@ test "a service that delayed nobody goes, to take its return working with it" wi
       The backlog won't clear: 1 train arrives after 08:02:00 with delay and knock-on delay both over 1m00s.
         Cancel F1 (07:30 from Ash), and its return working F2 (08:00 from Bay).
       With 2 services canceled it clears, and the total delay goes from 2m31s to 0s.
+      To try it, use --show 1 --cancel F1 --cancel F2
       """
   })
 }
@@ -474,6 +480,7 @@ test "a gap is judged on the planner's cancellations and the suggestions togethe
       The backlog won't clear: 1 train arrives after 08:05:00 with delay and knock-on delay both over 1m00s.
         Cancel U2 (08:01 from Bay), which has no return working, so its train is left at Bay.
       With 1 service canceled it clears, and the total delay goes from 2m04s to 0s.
+      To try it, use --show 1 --cancel D2 --cancel U2
       """
   })
 }
@@ -545,6 +552,7 @@ test "the best order cancels the fewest services, even if it leaves more delay" 
       The backlog won't clear: 3 trains arrive after 08:10:00 with delay and knock-on delay both over 4m00s.
         Cancel D2 (08:07 from Ash), which has no return working, so its train is left at Ash.
       With 1 service canceled it clears, and the total delay goes from 16m10s to 7m41s.
+      To try it, use --show 1 --cancel D2
       """
   })
 }
@@ -559,9 +567,10 @@ test "of orders that cancel as many, the best leaves the least delay" with scena
 
 test "showing another order gives its row's suggestions, and changes neither table" with scenarios {
   with_line(quarry_head, down_queue, () => {
-    expect part_of("plan --show 2", "SUGGESTED").ends_with(
-      "With 2 services canceled it clears, and the total delay goes from 13m41s to 3m12s."
-    )
+    expect part_of("plan --show 2", "SUGGESTED").ends_with("""
+      With 2 services canceled it clears, and the total delay goes from 13m41s to 3m12s.
+      To try it, use --show 2 --cancel D2 --cancel D3
+      """)
     for table in ["PASSING", "WITH"] {
       expect part_of("plan --show 2", table) == part_of("plan", table)
     }
@@ -821,6 +830,7 @@ test "priority applies in the search for cancellations" with scenarios {
       The backlog won't clear: 1 train arrives after 08:16:00 with delay and knock-on delay both over 3m00s.
         Cancel U1 (08:12 from Bay), which has no return working, so its train is left at Bay.
       With 1 service canceled it clears, and the total delay goes from 15m16s to 8m12s.
+      To try it, use --show 2 --cancel U1
       """
   })
 }

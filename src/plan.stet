@@ -70,6 +70,11 @@ pub fn Plan.day_of(self, service: Size) -> Int { days.day_of(@services[service].
 
 pub fn Plan.kind_of(self, service: Size) -> Str { @services[service].kind() }
 
+// Sorts services by booked departure, and then as they're written.
+pub fn Plan.booking_order(self, service: Size) -> (Int, Size) {
+  (@services[service].departure, service)
+}
+
 pub fn Plan.deadline(self, day: Int) -> Int {
   @deadlines.get(day) else panic("a service's day has no deadline")
 }

@@ -135,6 +135,21 @@ pub fn suggestions(plan: Plan, outcome: Outcome, found: Proposal?) -> Text {
     + failing_days(plan, outcome)
     + cancellation_list(plan, proposal.cancellations)
     + "With {canceled} canceled it clears, and the total delay goes from {before} to {after}.\n"
+    + "To try it, use {options_for(plan, proposal)}\n"
+}
+
+// Return workings are named too, since `--cancel` starts from the plan as written, where a service
+// may have a different one.
+fn options_for(plan: Plan, proposal: Proposal) -> Text {
+  running = Set.of(proposal.remaining.services())
+  gone = plan.booked_roster.services().filter(service => not running.has(service))
+  var options = "--show {proposal.outcome.group}"
+  for service in gone.sorted_by(service => plan.booking_order(service)) {
+    name = plan.services[service].name
+    options.add(if name.starts_with("-") { " --cancel={name}" } else { " --cancel {name}" })
+  }
+
+  options
 }
 
 fn failing_days(plan: Plan, outcome: Outcome) -> Text {

@@ -21,7 +21,7 @@ BEGIN {
 follow_suggestions() {
   "$PROGRAM" "$@" > before
   grep -q 'WITH CANCELLATIONS' before
-  "$PROGRAM" "$@" $(awk '$1 == "Cancel" { print "--cancel", $2 }' before) > after
+  "$PROGRAM" "$@" $(sed -n 's/^To try it, use //p' before) > after
   grep -q 'None, since no train arrives' after
 }
 

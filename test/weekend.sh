@@ -18,5 +18,5 @@ grep -q 'and 640 services' before
 grep -q "The backlog won't clear on day 1" before
 grep -q "The backlog won't clear on day 2" before
 
-"$PROGRAM" weekend.plan --show 2 $(awk '$1 == "Cancel" { print "--cancel", $2 }' before) > after
+"$PROGRAM" weekend.plan $(sed -n 's/^To try it, use //p' before) > after
 grep -q "None, since no train arrives after its day's deadline (26:53:00, 48:11:00)" after
