@@ -33,6 +33,15 @@ pub fn suggest(plan: Plan, group: Group) -> Proposal? {
   claim if result is some(found) { found.outcome.group == group }
   claim if result is some(found) { commitments.all_hold(plan, found.remaining) }
 
+  // If one allowed cancellation would clear every day, no more services go than it takes.
+  claim every service in plan.roster.services() {
+    if try_canceling(plan, group, [service]) returns single
+        and commitments.all_hold(plan, single.remaining)
+        and backlog.clears(plan, single.outcome) {
+      result is some(found) and found.canceled_count() <= single.canceled_count()
+    }
+  }
+
   // Only a commitment can stand in the way.
   claim if plan.commitments.is_empty() { result is not none }
 

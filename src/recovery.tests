@@ -142,6 +142,29 @@ test "on any plan, suggestions keep its commitments, and one that would do isn't
   }
 }
 
+test "on any plan, if one cancellation would do, the best such one is suggested" (
+  seed: u32,
+  own: u8?,
+  has_commitments: Bool,
+) {
+  set_time_limit(120s)
+  var plan = committed_plan(seed, own)
+  if not has_commitments { plan.commitments.clear() }
+  group = 1 + Int(seed) % 3
+  if backlog.clears(plan, simulation.run(plan, plan.roster, group)) { return }
+
+  var ways = List<(Int, Int, Int, Int)>()
+  for index, service in plan.services {
+    trial = try_canceling(plan, group, [index])
+    if commitments.are_kept(plan, trial.remaining) and backlog.clears(plan, trial.outcome) {
+      ways.push((trial.canceled_count(), trial.outcome.total_delay(), service.departure, index))
+    }
+  }
+
+  (_, _, _, best) = ways.min() else return
+  expect suggested(plan, group).cancellations.map(each => each.service) == [best]
+}
+
 test "a way to remove a service is found just if an allowed cancellation takes it" (
   seed: u32,
   own: u8?,
