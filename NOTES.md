@@ -23,6 +23,8 @@ None.
 12. Priority changes nothing in the report of a plan that has no `priority`.
 13. The options in "To try it" cancel just the services that they name, break no commitment, and
     clear every day.
+14. If one allowed cancellation would clear every day, the suggestion cancels no more services than
+    it does.
 
 ## Other rules
 - Every train starts from rest at one station and stops at the other, with no calls between. The
@@ -52,7 +54,8 @@ None.
 - A cancellation reaches one round trip: the service and its return working. The train stays where
   it is and takes up its next service from there. So if a train works A, B, C and D, `--cancel B`
   takes B and C, but adding `--cancel A` takes A and B, and C runs.
-- Suggested cancellations are chosen one at a time, since fewer of them are worth a longer search.
+- If no one cancellation would do, suggestions are chosen one at a time, since fewer of them are
+  worth a longer search. The search can't be turned off.
 - Suggestions start from what `--cancel` has left, so a suggested service's return working is the
   next one that its train still has.
 - "To try it" names services by booked departure, and then as written. A name that starts with a

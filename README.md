@@ -20,6 +20,11 @@ own `--show` and `--cancel`, since adding to your own can bring a canceled servi
 They name every service that your `--cancel` and the suggestions take, with the return workings.
 Names aren't quoted for the shell.
 
+If one allowed cancellation (a service, with any return working) would clear every day, just one is
+suggested. Of those that would do, it's the one that cancels the fewest services, then leaves the
+least total delay, then is booked first, and then is written first. **If no one cancellation would
+do, the suggestions may not be the fewest,** since they're then chosen one at a time.
+
 Each suggestion is found by trying the timetable many times over. That takes seconds for a few dozen
 cancellations, but minutes if a weekend needs hundreds, or if more than ten or so days won't clear.
 With commitments, that search may be made for each order.
@@ -120,8 +125,7 @@ Commitments are judged on all that `--cancel` and the suggestions take together,
 included. If `--cancel` breaks any, there's no report, and the first in the plan is named.
 
 There may be no way to clear every day, and the report then says that none was found. **The search
-can also miss a way that needs several cancellations.** If one allowed cancellation would do, it
-always suggests something, though that may be a longer list. It doesn't give up while one more could
+can also miss a way that needs several cancellations.** It doesn't give up while one more could
 remove a train that fails its deadline, or one whose delay reached such a train.
 
 If the plan has a commitment and none of the compared orders clears, the report adds this table:
@@ -183,6 +187,8 @@ from when it asks until it's admitted, and that a waiting train ever goes, even 
 - While a `balance` is kept, a train of that kind that has finished its services is where the plan
   would have left it.
 - The search never reports that it found nothing for a plan with no commitment.
+- If one allowed cancellation would clear every day, the search doesn't come up empty, and its
+  suggestion cancels no more services than that one does.
 
 These are about the list of services that are left. That just those services are then run is only
 tested.
@@ -190,8 +196,7 @@ tested.
 **Checked on every run:**
 - A delay's causes add up to the delay, though what's left over goes to the booked running time.
 - Cancellations are only suggested if the search's own run clears every day's backlog under the same
-  passing order, and the services that are left keep every commitment. **They may not be the
-  fewest:** the search can suggest several where one would do.
+  passing order, and the services that are left keep every commitment.
 
 **Also only tested:**
 - Speed limits, acceleration, braking, and that every service arrives. An independent audit checks
@@ -204,6 +209,7 @@ tested.
   charged is tested by examples.
 - That canceling the suggested services gives the run that the search found, and that some day fails
   if any one of those cancellations is taken back.
+- That just one cancellation is suggested if one would do, and which of equally small ones it is.
 - That the options in "To try it" cancel just the services that they name, keep every commitment and
   clear every day. On random plans, they're given back to the command.
 - That the search gives up no sooner than is described under Commitments.

@@ -1,5 +1,6 @@
-// Looks for a few cancellations that clear the backlog and keep every commitment. The search is
-// greedy, and judges each candidate by running the whole timetable without it.
+// Looks for a few cancellations that clear the backlog and keep every commitment. If no one
+// cancellation would do, the search is greedy. It judges each candidate by running the whole
+// timetable without it.
 import parallel
 import ./backlog
 import ./commitments
@@ -21,6 +22,7 @@ fn Proposal.choices(self) -> List<Size> { @cancellations.flat_map(each => each.s
 
 fn try_canceling(plan: Plan, group: Group, choices: [Size]) -> Proposal {
   claim result.outcome.group == group
+  claim if choices.is_empty() { result.cancellations.is_empty() }
 
   var remaining = copy plan.roster
   cancellations = remaining.cancel_all(choices)
@@ -46,10 +48,12 @@ pub fn suggest(plan: Plan, group: Group) -> Proposal? {
   claim if plan.commitments.is_empty() { result is not none }
 
   start = try_canceling(plan, group, [])
-  var proposal = try (clear_in_steps(plan, start) else clear_at_once(plan, start))
+  proposal = if backlog.clears(plan, start.outcome) {
+    start
+  } else {
+    try (clear_at_once(plan, group) else clear_in_steps(plan, start))
+  }
 
-  // A later cancellation may have made an earlier one needless.
-  while reinstate_one(plan, proposal) is some(smaller) { proposal = smaller }
   if not commitments.are_kept(plan, proposal.remaining) {
     panic("a suggestion breaks a commitment")
   }
@@ -57,8 +61,38 @@ pub fn suggest(plan: Plan, group: Group) -> Proposal? {
   proposal
 }
 
+// The best of the single cancellations that would do. That may be of any service, since even a
+// train that delays nobody changes whose turn it is.
+fn clear_at_once(plan: Plan, group: Group) -> Proposal? {
+  claim if result is some(found) {
+    backlog.clears(plan, found.outcome) and found.outcome.group == group
+  }
+
+  claim every service in plan.roster.services() {
+    if try_canceling(plan, group, [service]) returns single
+        and commitments.all_hold(plan, single.remaining)
+        and backlog.clears(plan, single.outcome) {
+      result is some(found) and found.canceled_count() <= single.canceled_count()
+    }
+  }
+
+  ranks = parallel.map(plan.roster.services(), service => rank_alone(plan, group, service))
+  (_, _, (_, best)) = try ranks.filter_map(rank => rank).min()
+  try_canceling(plan, group, [best])
+}
+
+// The least is the best. Returns none unless canceling just this service is allowed, and clears.
+fn rank_alone(plan: Plan, group: Group, service: Size) -> (Int, Int, (Int, Size))? {
+  if not may_cancel(plan, plan.roster, service) { return none }
+  trial = try_canceling(plan, group, [service])
+  if not backlog.clears(plan, trial.outcome) { return none }
+  (trial.canceled_count(), trial.outcome.total_delay(), plan.booking_order(service))
+}
+
 // This always ends, since each round cancels a service, and an empty timetable has no backlog.
 fn clear_in_steps(plan: Plan, take start: Proposal) -> Proposal? {
+  claim if result is some(found) { backlog.clears(plan, found.outcome) }
+  claim if result is some(found) { found.outcome.group == start.outcome.group }
   claim if plan.commitments.is_empty() { result is not none }
 
   var proposal = start
@@ -67,16 +101,9 @@ fn clear_in_steps(plan: Plan, take start: Proposal) -> Proposal? {
     proposal = try cancel_one_more(plan, proposal, shortlist(candidates))
   }
 
+  // A later cancellation may have made an earlier one needless.
+  while reinstate_one(plan, proposal) is some(smaller) { proposal = smaller }
   proposal
-}
-
-// A greedy step can rule out the one cancellation that would have done. That may be of any service,
-// since even a train that delays nobody changes whose turn it is.
-fn clear_at_once(plan: Plan, start: Proposal) -> Proposal? {
-  candidates =
-    start.remaining.services().filter(service => may_cancel(plan, start.remaining, service))
-  proposal = try cancel_one_more(plan, start, candidates)
-  if backlog.clears(plan, proposal.outcome) { proposal } else { none }
 }
 
 // Prefers a cancellation that finishes the job, and then the most delay saved for each service

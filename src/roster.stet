@@ -151,6 +151,8 @@ spec fn kept(day: [Working], named: [Size]) -> [Working] {
 }
 
 spec fn canceled(day: [Working], named: [Size]) -> [Cancellation] {
+  claim if named.is_empty() { result.is_empty() }
+
   first = day.first() else return []
   if not named.has(first.service) { return canceled(day[1..], named) }
   [Cancellation { service: first.service, return_working: day.get(1)?.service }]
