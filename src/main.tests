@@ -1036,6 +1036,12 @@ fn crane_among_locals() -> Text {
 
 test "if one cancellation would do, no more are suggested" with scenarios {
   with_line(harden_head, crane_among_locals(), () => {
+    expect part_of("plan --group 3 --show 3", "WITH") == """
+      WITH CANCELLATIONS
+      Order        Canceled  Total delay
+      alternating         9      191m33s
+      groups of 3         1      306m01s
+      """
     expect part_of("plan --group 3 --show 3", "SUGGESTED") == """
       SUGGESTED CANCELLATIONS (groups of 3)
       The backlog won't clear: 8 trains arrive after 08:47:00 with delay and knock-on delay both over 10m00s.
@@ -1104,6 +1110,61 @@ test "the one that's booked first beats the one that's written first" with scena
 
   with_line(local_head, timetable, () => {
     expect part_of("plan", "SUGGESTED").ends_with("--show 1 --cancel D1")
+  })
+}
+
+test "with no commitment, the best order is still the one that cancels the fewest" with scenarios {
+  timetable = """
+    service U1 up local 08:08 returns=D1
+    service D1 down local 08:25
+    service D2 down stone 08:10
+    service U2 up stone 08:11 returns=D3
+    service D3 down stone 08:26
+    service D4 down local 08:14 returns=U3
+    service U3 up local 08:30
+    service U4 up local 08:15 returns=D5
+    service D5 down local 08:29
+    service D6 down local 08:15
+    tolerance 4min
+    """
+
+  with_line(quarry_head, timetable, () => {
+    expect part_of("plan --group 2", "PASSING") == """
+      PASSING ORDERS
+      Order        Late trains  Total delay  Worst  Backlog
+      alternating            9       39m57s  9m55s  overruns to 08:42:18  <- best
+      groups of 2            6       32m18s  7m29s  overruns to 08:42:01
+      """
+    expect part_of("plan --group 2", "WITH") == """
+      WITH CANCELLATIONS
+      Order        Canceled  Total delay
+      alternating         1       14m50s
+      groups of 2         2        9m27s
+      """
+    expect part_of("plan --group 2", "SUGGESTED") == """
+      SUGGESTED CANCELLATIONS (alternating)
+      The backlog won't clear: 2 trains arrive after 08:30:00 with delay and knock-on delay both over 4m00s.
+        Cancel D2 (08:10 from Ash), which has no return working, so its train is left at Ash.
+      With 1 service canceled it clears, and the total delay goes from 39m57s to 14m50s.
+      To try it, use --show 1 --cancel D2
+      """
+  })
+}
+
+test "of orders whose cancellations tie, the best has the smaller groups" with scenarios {
+  with_line(quarry_head, two_equal_ways, () => {
+    expect part_of("plan --group 2", "PASSING") == """
+      PASSING ORDERS
+      Order        Late trains  Total delay  Worst  Backlog
+      alternating            6       18m21s  3m48s  overruns to 08:35:44  <- best
+      groups of 2            5       17m56s  6m31s  overruns to 08:34:23
+      """
+    expect part_of("plan --group 2", "WITH") == """
+      WITH CANCELLATIONS
+      Order        Canceled  Total delay
+      alternating         1       11m05s
+      groups of 2         1       11m05s
+      """
   })
 }
 
