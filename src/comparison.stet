@@ -19,6 +19,16 @@ pub fn Comparison.new(plan: Plan, groups: [Group]) -> Comparison {
   // No report is made of a timetable that breaks a commitment.
   proved require commitments.all_hold(plan, plan.roster)
 
+  // When no order clears, none has suggestions that cancel fewer services than the best one's.
+  claim if every each in result.outcomes { not backlog.clears(plan, each) } {
+    every group in groups {
+      if recovery.suggest(plan, group) returns some(other) {
+        result.proposal(plan, result.best(plan)) is some(chosen)
+          and chosen.canceled_count() <= other.canceled_count()
+      }
+    }
+  }
+
   outcomes = parallel.map(groups, group => simulation.run(plan, plan.roster, group))
   if plan.commitments.is_empty() or outcomes.any(each => backlog.clears(plan, each)) {
     return Comparison { outcomes, searches: [] }
