@@ -25,6 +25,8 @@ None.
     clear every day.
 14. If one allowed cancellation would clear every day, the suggestion cancels no more services than
     it does.
+15. When no order clears, the best one's suggestions cancel no more services than any other compared
+    order's.
 
 ## Other rules
 - Every train starts from rest at one station and stops at the other, with no calls between. The
@@ -66,7 +68,7 @@ None.
   `--cancel` and the suggestions take together, return workings included.
 - Under `gap`, one of two like services that are booked for the same second may go, even at either
   end of a day.
-- `priority` isn't a commitment, so it protects no service and brings up no WITH CANCELLATIONS.
+- `priority` isn't a commitment, so it protects no service.
 - A `gap`, a `balance` or a `priority` may name a kind of train that has no services. It then does
   nothing.
 - A `--cancel` of an unknown service is reported ahead of a broken commitment.
@@ -97,7 +99,7 @@ None.
 - The best order is one whose backlog clears on every day, then the one with the least total delay,
   and then the one with the smaller groups. It and the suggestions are chosen once for the whole
   plan. Cancellations are listed only for the order that's shown.
-- If the plan has a commitment and no compared order clears, cancellations are sought under each,
-  even with `--show`. If any are found, the best order is instead the one whose suggestions cancel
-  the fewest services, then leave the least total delay, and then the one with the smaller groups.
+- If no compared order clears, cancellations are sought under each, even with `--show`. If any are
+  found, the best order is instead the one whose suggestions cancel the fewest services, then leave
+  the least total delay, and then the one with the smaller groups.
 - A backlog that won't clear is an answer and not an error, so the exit code is 0.

@@ -12,22 +12,10 @@ causes, how the delays spread, and what to cancel if the backlog won't clear.
     tmp/singletrack examples/harden.plan --cancel 6M70    # without a service and its return
     tmp/singletrack examples/harden.plan --width 40 --minutes 1    # another scale for the chart
 
-A report that suggests cancellations ends with the options that run them. Use those in place of your
-own `--show` and `--cancel`, since adding to your own can bring a canceled service back:
-
-    To try it, use --show 1 --cancel 2A04 --cancel 2B11 --cancel 2A12
-
-They name every service that your `--cancel` and the suggestions take, with the return workings.
-Names aren't quoted for the shell.
-
-If one allowed cancellation (a service, with any return working) would clear every day, just one is
-suggested. Of those that would do, it's the one that cancels the fewest services, then leaves the
-least total delay, then is booked first, and then is written first. **If no one cancellation would
-do, the suggestions may not be the fewest,** since they're then chosen one at a time.
-
-Each suggestion is found by trying the timetable many times over. That takes seconds for a few dozen
-cancellations, but minutes if a weekend needs hundreds, or if more than ten or so days won't clear.
-With commitments, that search may be made for each order.
+Each suggestion is found by trying the timetable many times over, starting with once for each
+service. **A crowded plan can take minutes,** and nothing prints until the search ends. If no
+compared order clears, it's made for each of them: on four cores, two days with 270 services and 60
+to 80 cancellations take about a minute. `--group` compares fewer orders, and so takes less time.
 
 It exits with 1 for a mistake in the plan, 2 for a wrong option, a `--cancel` that breaks a
 commitment or a file that it can't read, and 3 if it can't write the report.
@@ -128,7 +116,14 @@ There may be no way to clear every day, and the report then says that none was f
 can also miss a way that needs several cancellations.** It doesn't give up while one more could
 remove a train that fails its deadline, or one whose delay reached such a train.
 
-If the plan has a commitment and none of the compared orders clears, the report adds this table:
+## Suggested cancellations
+
+If one allowed cancellation (a service, with any return working) would clear every day, just one is
+suggested. Of those that would do, it's the one that cancels the fewest services, then leaves the
+least total delay, then is booked first, and then is written first. **If no one cancellation would
+do, the suggestions may not be the fewest,** since they're then chosen one at a time.
+
+If none of the compared orders clears, the report adds this table:
 
     WITH CANCELLATIONS
     Order         Canceled  Total delay
@@ -140,6 +135,14 @@ the delay that's left. `--show` lists any row's suggestions. Of the orders with 
 the best cancels the fewest, then leaves the least delay, and then has the smaller groups. If there
 are none, it's the one with the least total delay. The chart and the delays still show the timetable
 before the suggestions.
+
+A report that suggests cancellations ends with the options that run them. Use those in place of your
+own `--show` and `--cancel`, since adding to your own can bring a canceled service back:
+
+    To try it, use --show 1 --cancel 2A04 --cancel 2B11 --cancel 2A12
+
+They name every service that your `--cancel` and the suggestions take, with the return workings.
+Names aren't quoted for the shell.
 
 ## What's proved, and what isn't
 
@@ -189,6 +192,8 @@ from when it asks until it's admitted, and that a waiting train ever goes, even 
 - The search never reports that it found nothing for a plan with no commitment.
 - If one allowed cancellation would clear every day, the search doesn't come up empty, and its
   suggestion cancels no more services than that one does.
+- When no compared order clears, the best one's suggestions cancel no more services than any
+  other's. It has suggestions if any of them has.
 
 These are about the list of services that are left. That just those services are then run is only
 tested.
@@ -215,4 +220,4 @@ tested.
 - That the search gives up no sooner than is described under Commitments.
 - That no cancellation changes a deadline.
 - The plan reader, including which service returns as which and which kinds have priority, the
-  choice of the best order, and the report.
+  rest of the choice of the best order, and the report.

@@ -22,23 +22,52 @@ pub fn Comparison.new(plan: Plan, groups: [Group]) -> Comparison {
   // When no order clears, none has suggestions that cancel fewer services than the best one's.
   claim if every each in result.outcomes { not backlog.clears(plan, each) } {
     every group in groups {
-      if recovery.suggest(plan, group) returns some(other) {
-        result.proposal(plan, result.best(plan)) is some(chosen)
-          and chosen.canceled_count() <= other.canceled_count()
+      if recovery.suggest(plan, group) returns some(other)
+          and result.best(plan) returns best
+          and result.proposal(plan, best) returns shown {
+        shown is some(chosen) and chosen.canceled_count() <= other.canceled_count()
       }
     }
   }
 
   outcomes = parallel.map(groups, group => simulation.run(plan, plan.roster, group))
-  if plan.commitments.is_empty() or outcomes.any(each => backlog.clears(plan, each)) {
+  if outcomes.any(each => backlog.clears(plan, each)) {
     return Comparison { outcomes, searches: [] }
   }
 
   searches = groups.map(group => Search { group, proposal: recovery.suggest(plan, group) })
+  prove every search in searches {
+    identical(search.proposal, recovery.suggest(plan, search.group))
+  }
+
+  prove every search in searches {
+    if search.proposal is some(found) { found.outcome.group == search.group }
+  }
+
+  prove every group in groups {
+    any search in searches { search.group == group }
+  }
+
+  prove every a in searches {
+    every b in searches {
+      if a.group == b.group { identical(a.proposal, b.proposal) }
+    }
+  }
+
   Comparison { outcomes, searches }
 }
 
 pub fn Comparison.best(self, plan: Plan) -> Group {
+  claim every search in @searches {
+    if search.proposal is some(other) {
+      any best in @searches {
+        best.proposal is some(chosen)
+          and chosen.outcome.group == result
+          and chosen.canceled_count() <= other.canceled_count()
+      }
+    }
+  }
+
   found = @searches.filter_map(search => search.proposal)
   cheapest = found.min_by(each => (each.canceled_count(), each.outcome.total_delay()))
     else return backlog.best(plan, @outcomes).group
@@ -51,6 +80,10 @@ pub fn Comparison.outcome(self, group: Group) -> read Outcome {
 
 // Searches now, unless that has been done already.
 pub fn Comparison.proposal(self, plan: Plan, group: Group) -> Proposal? {
+  claim if any search in @searches { search.group == group } {
+    any search in @searches { search.group == group and identical(search.proposal, result) }
+  }
+
   search =
     @searches.first_where(each => each.group == group) else return recovery.suggest(plan, group)
   search.proposal

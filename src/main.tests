@@ -252,6 +252,12 @@ test "a quiet second day doesn't hide the first day's backlog" with scenarios {
       alternating            1        2m04s  2m04s  day 1 overruns to 08:08:56  <- best
       groups of 2            1        2m04s  2m04s  day 1 overruns to 08:08:56
       """
+    expect part_of("plan --group 2", "WITH") == """
+      WITH CANCELLATIONS
+      Order        Canceled  Total delay
+      alternating         1           0s
+      groups of 2         1           0s
+      """
     expect part_of("plan --group 2", "SUGGESTED") == """
       SUGGESTED CANCELLATIONS (alternating)
       The backlog won't clear on day 1: 1 train arrives after 08:01:00 with delay and knock-on delay both over 1m00s.
@@ -277,6 +283,12 @@ test "each day that fails has a line, and one list clears them all" with scenari
       Order        Late trains  Total delay  Worst  Backlog
       alternating            2        4m09s  2m05s  day 1 overruns to 27:07:56, day 3 overruns to 56:08:56  <- best
       groups of 2            2        4m09s  2m05s  day 1 overruns to 27:07:56, day 3 overruns to 56:08:56
+      """
+    expect part_of("plan --group 2", "WITH") == """
+      WITH CANCELLATIONS
+      Order        Canceled  Total delay
+      alternating         2           0s
+      groups of 2         2           0s
       """
     expect part_of("plan --group 2", "SUGGESTED") == """
       SUGGESTED CANCELLATIONS (alternating)
@@ -353,6 +365,12 @@ test "one day's backlog can clear while another's overruns" with scenarios {
       Order        Late trains  Total delay  Worst  Backlog
       alternating            2        4m08s  2m04s  day 1 clears at 08:08:56, day 2 overruns to 32:08:56  <- best
       groups of 2            2        4m08s  2m04s  day 1 clears at 08:08:56, day 2 overruns to 32:08:56
+      """
+    expect part_of("plan --group 2", "WITH") == """
+      WITH CANCELLATIONS
+      Order        Canceled  Total delay
+      alternating         1        2m04s
+      groups of 2         1        2m04s
       """
     expect part_of("plan --group 2", "SUGGESTED") == """
       SUGGESTED CANCELLATIONS (alternating)
@@ -622,14 +640,10 @@ test "if no order has cancellations found, the best has the least delay" with sc
   })
 }
 
-test "orders are searched only if there's a commitment and none of them clears" with scenarios {
-  (commitment, options, has_table) = each(
-    ("keep W", "--group 2", true),
-    ("keep W", "--show 2", false),
-    ("keep W", "--group 2 --show 3", false),
-    ("", "--group 2", false),
-  )
-
+test "orders are searched only if none of them clears" with scenarios {
+  commitment = each("keep W", "")
+  (options, has_table) =
+    each(("--group 2", true), ("--show 2", false), ("--group 2 --show 3", false))
   with_plan("{busy_morning}\n{commitment}", () => {
     printed = run_command("plan {options}")
     expect (printed.exit_code, printed.stdout.contains("WITH CANCELLATIONS")) == (0, has_table)
@@ -836,7 +850,7 @@ test "priority applies in the search for cancellations" with scenarios {
   })
 }
 
-test "priority neither protects a service nor has every order searched" with scenarios {
+test "priority doesn't protect a service" with scenarios {
   timetable = """
     service X1 down express 08:00
     service U1 up local 08:01 returns=D1
@@ -848,7 +862,7 @@ test "priority neither protects a service nor has every order searched" with sce
   with_line(express_head, timetable, () => {
     expect part_of("plan", "SUGGESTED").contains("Cancel X1")
     expect part_of("plan --cancel X1", "SUGGESTED").contains("None, since")
-    expect not run_command("plan").stdout.contains("WITH CANCELLATIONS")
+    expect part_of("plan", "WITH").contains("alternating         1           0s")
   })
 }
 
