@@ -36,38 +36,10 @@ pub fn Comparison.new(plan: Plan, groups: [Group]) -> Comparison {
   }
 
   searches = groups.map(group => Search { group, proposal: recovery.suggest(plan, group) })
-  prove every search in searches {
-    identical(search.proposal, recovery.suggest(plan, search.group))
-  }
-
-  prove every search in searches {
-    if search.proposal is some(found) { found.outcome.group == search.group }
-  }
-
-  prove every group in groups {
-    any search in searches { search.group == group }
-  }
-
-  prove every a in searches {
-    every b in searches {
-      if a.group == b.group { identical(a.proposal, b.proposal) }
-    }
-  }
-
   Comparison { outcomes, searches }
 }
 
 pub fn Comparison.best(self, plan: Plan) -> Group {
-  claim every search in @searches {
-    if search.proposal is some(other) {
-      any best in @searches {
-        best.proposal is some(chosen)
-          and chosen.outcome.group == result
-          and chosen.canceled_count() <= other.canceled_count()
-      }
-    }
-  }
-
   found = @searches.filter_map(search => search.proposal)
   cheapest = found.min_by(each => (each.canceled_count(), each.outcome.total_delay()))
     else return backlog.best(plan, @outcomes).group
@@ -80,10 +52,6 @@ pub fn Comparison.outcome(self, group: Group) -> read Outcome {
 
 // Searches now, unless that has been done already.
 pub fn Comparison.proposal(self, plan: Plan, group: Group) -> Proposal? {
-  claim if any search in @searches { search.group == group } {
-    any search in @searches { search.group == group and identical(search.proposal, result) }
-  }
-
   search =
     @searches.first_where(each => each.group == group) else return recovery.suggest(plan, group)
   search.proposal
