@@ -16,7 +16,12 @@ pub data Proposal { cancellations: List<Cancellation>, remaining: Roster, outcom
 // How many candidates are tried for each cancellation. More would be slower on a long timetable.
 const shortlist_size = 24
 
-pub fn Proposal.canceled_count(self) -> Int { @cancellations.sum(each => each.service_count()) }
+pub fn Proposal.canceled_count(self) -> Int {
+  claim result
+    == @cancellations.size + @cancellations.count(each => each.return_working is not none)
+
+  @cancellations.sum(each => each.service_count())
+}
 
 fn Proposal.choices(self) -> List<Size> { @cancellations.flat_map(each => each.services()) }
 
