@@ -1,11 +1,8 @@
-import ./samples { plan_with }
+import ./samples { meeting, plan_with }
 import ./simulation
 import ./units
 
 fn alternating(plan: Plan) -> Outcome { simulation.run(plan, plan.roster, 1) }
-
-// U loses 200 s to D, and arrives at 08:09:49.
-const meeting = "service D down railcar 08:00\nservice U up railcar 08:00"
 
 test "a backlog is a train beyond the tolerance, and has to be in by the deadline" {
   (settings, expected) = each(

@@ -1,15 +1,12 @@
 // These tests run the real main on a simulated machine.
 import server/scenarios { CommandResult, run_command }
 import ./random_plans
-import ./samples { plan_head }
+import ./samples {
+  busy_morning, express_head, harden_head, harden_plan, hourly_at_least, local_head,
+  meeting_and_return, plan_head, quarry_head, two_equal_ways, two_round_trips,
+}
 import ./simulation
 import ./units { minute_text }
-
-const meeting = """
-  service D down railcar 08:00
-  service U up railcar 08:00 returns=R
-  service R down railcar 08:12
-  """
 
 // Runs a test's commands on a machine where the file `plan` has the sample line and these
 // statements.
@@ -28,7 +25,7 @@ fn part_of(arguments: Str, heading: Str) -> Text {
 }
 
 test "the orders are compared, and the delays are explained" with scenarios {
-  with_plan(meeting, () => {
+  with_plan(meeting_and_return, () => {
     expect part_of("plan", "Ash")
       == "Ash to Bay: 6.9km, with one track from 2km to 4.9km, and 3 services"
     expect part_of("plan --group 5", "PASSING") == """
@@ -47,21 +44,6 @@ test "the orders are compared, and the delays are explained" with scenarios {
       """
   })
 }
-
-// E is early. The others queue at both ends behind a long train, and meet every kind of hold.
-const busy_morning = """
-  train freight length=1100m speed=72km/h accel=0.5m/s2 brake=0.5m/s2
-  limit 3km 3.4km 36km/h up
-  service E up railcar 07:00 arrives=07:09
-  service F down freight 08:00 late=1min
-  service U up railcar 08:03
-  service A down railcar 08:04
-  service V up railcar 08:05
-  service B down railcar 08:06
-  service W up railcar 08:07
-  tolerance 5min
-  clear-by 08:25
-  """
 
 test "the details and the suggestions are for the best order, or the one that's asked for"
     with scenarios {
@@ -118,7 +100,7 @@ test "each cause is named, and only knock-on delay counts as received" with scen
 }
 
 test "a delay is traced through the trains that passed it on" with scenarios {
-  with_plan(meeting, () => {
+  with_plan(meeting_and_return, () => {
     expect part_of("plan", "HOW") == """
       HOW DELAYS SPREAD (alternating)
       Service  Received  Passed on  To
@@ -131,13 +113,13 @@ test "a delay is traced through the trains that passed it on" with scenarios {
 }
 
 test "the trace follows a delay onto a return working" with scenarios {
-  with_plan("{meeting}\nturnaround 10min", () => {
+  with_plan("{meeting_and_return}\nturnaround 10min", () => {
     expect part_of("plan", "HOW").ends_with("start:\n  D cost U 3m20s\n  U cost R 7m49s")
   })
 }
 
 test "no cancellation is suggested for a backlog that clears" with scenarios {
-  with_plan(meeting, () => {
+  with_plan(meeting_and_return, () => {
     expect part_of("plan", "SUGGESTED") == """
       SUGGESTED CANCELLATIONS (alternating)
       None, since no train arrives after 08:12:00 with delay and knock-on delay both over 10m00s.
@@ -146,7 +128,7 @@ test "no cancellation is suggested for a backlog that clears" with scenarios {
 }
 
 test "a suggestion says where it leaves a train" with scenarios {
-  with_plan("{meeting}\ntolerance 1min", () => {
+  with_plan("{meeting_and_return}\ntolerance 1min", () => {
     expect part_of("plan", "SUGGESTED") == """
       SUGGESTED CANCELLATIONS (alternating)
       The backlog won't clear: 1 train arrives after 08:12:00 with delay and knock-on delay both over 1m00s.
@@ -158,7 +140,7 @@ test "a suggestion says where it leaves a train" with scenarios {
 }
 
 test "the planner's own cancellation takes the return working too" with scenarios {
-  with_plan(meeting, () => {
+  with_plan(meeting_and_return, () => {
     expect part_of("plan --cancel U", "Ash")
       .ends_with("Cancel U (08:00 from Bay), and its return working R (08:12 from Ash).")
     expect part_of("plan --cancel U", "DELAYS").lines()[2..]
@@ -168,19 +150,6 @@ test "the planner's own cancellation takes the return working too" with scenario
       == CommandResult { exit_code: 2, stderr: "singletrack: there's no service X to cancel\n" }
   })
 }
-
-// Another line, where the train takes 5m52s from end to end.
-const local_head = """
-  from Ash
-  to Bay
-  section A1 1200m 100km/h
-  section A2 1200m 100km/h
-  section S1 1500m 80km/h shared
-  section S2 1500m 80km/h shared
-  section B2 1200m 100km/h
-  section B1 1200m 100km/h
-  train local length=69m speed=120km/h accel=0.7m/s2 brake=0.7m/s2
-  """
 
 test "the shared track isn't kept for a train that's 15 km away" with scenarios {
   timetable = """
@@ -421,33 +390,6 @@ test "a day can't have two deadlines" with scenarios {
   })
 }
 
-const quarry_head = """
-  {local_head}
-  train stone length=520m speed=75km/h accel=0.22m/s2 brake=0.35m/s2
-  """
-
-const two_round_trips = """
-  service D1 down local 08:00 returns=U2
-  service U1 up local 08:01 returns=D2
-  service U2 up local 08:30
-  service D2 down local 08:45
-  tolerance 1min
-  clear-by 08:05
-  """
-
-const hourly_at_least = """
-  service D1 down local 07:00
-  service U1 up local 07:15
-  service D2 down local 07:30
-  service D3 down local 08:00
-  service U2 up local 08:01
-  service U3 up local 08:15
-  service D4 down local 08:30
-  tolerance 1min
-  clear-by 08:05
-  gap local 60min
-  """
-
 test "the planner's own cancellations can't break a commitment" with scenarios {
   with_line(quarry_head, "{two_round_trips}\nkeep U2", () => {
     stderr = "singletrack: --cancel breaks 'keep U2' on line 17\n"
@@ -656,12 +598,6 @@ test "a kind of train can't have two gaps" with scenarios {
     expect run_command("plan") == CommandResult { exit_code: 1, stderr }
   })
 }
-
-const express_head = """
-  {local_head}
-  train express length=230m speed=200km/h accel=0.7m/s2 brake=0.7m/s2
-  priority express
-  """
 
 test "an express goes after its own direction's group is full" with scenarios {
   timetable = """
@@ -877,38 +813,13 @@ test "a priority for an unknown train, or a second for the same one, is a mistak
   })
 }
 
-const harden_head = """
-  from Ashby
-  to Brigg
-  section A1 1100m 100km/h
-  section A2 900m 100km/h
-  section A3 800m 100km/h
-  section S1 1400m 80km/h shared
-  section S2 1300m 80km/h shared
-  section S3 1500m 80km/h shared
-  section B2 900m 100km/h
-  section B1 1100m 100km/h
-  gradient 2km 5.5km 1.2%
-  gradient 6.5km 8.5km -0.8%
-  limit 4.4km 5.2km 30km/h
-  limit 2.8km 2.9km 40km/h up
-  limit 6.9km 7km 40km/h up
-  train local length=69m speed=120km/h accel=0.7m/s2 brake=0.7m/s2 power=5.5kW/t
-  train express length=230m speed=200km/h accel=0.5m/s2 brake=0.6m/s2 power=7kW/t
-  train stone length=520m speed=75km/h accel=0.22m/s2 brake=0.35m/s2 power=1.2kW/t
-  train crane length=200m speed=15km/h accel=0.2m/s2 brake=0.3m/s2
-  turnaround 6min
-  changeover 45s
-  tolerance 10min
-  """
-
 test "the verdict's reason allows for slack in a booking" with scenarios {
   timetable = """
     service X down crane 08:00
     service U up local 08:11 arrives=08:30
     """
 
-  with_line(harden_head, timetable, () => {
+  with_line(harden_head(), timetable, () => {
     expect part_of("plan --group 2", "PASSING").ends_with("7m05s  7m05s  none")
     expect part_of("plan --group 2", "HOW").ends_with("X cost U 17m03s")
     expect part_of("plan --group 2", "SUGGESTED") == """
@@ -918,39 +829,9 @@ test "the verdict's reason allows for slack in a booking" with scenarios {
   })
 }
 
-const saturday_morning = """
-  clear-by 10:00
-  service 2B01 down local 08:00 arrives=08:07 returns=2A02
-  service 2A02 up local 08:20 arrives=08:27 returns=2B09
-  service 2B03 down local 08:15 arrives=08:22 returns=2A04
-  service 2A04 up local 08:35 arrives=08:42 returns=2B11
-  service 2B05 down local 08:30 arrives=08:37 returns=2A06
-  service 2A06 up local 08:50 arrives=08:57 returns=2B13
-  service 2B07 down local 08:45 arrives=08:52 returns=2A08
-  service 2A08 up local 09:05 arrives=09:12 returns=2B15
-  service 2B09 down local 09:00 arrives=09:07 returns=2A10
-  service 2A10 up local 09:20 arrives=09:27
-  service 2B11 down local 09:15 arrives=09:22 returns=2A12
-  service 2A12 up local 09:35 arrives=09:42
-  service 2B13 down local 09:30 arrives=09:37 returns=2A14
-  service 2A14 up local 09:50 arrives=09:57
-  service 2B15 down local 09:45 arrives=09:52 returns=2A16
-  service 2A16 up local 10:05 arrives=10:12
-  service 1B51 down express 08:05 returns=1A52
-  service 1A52 up express 08:26 returns=1B55
-  service 1B53 down express 08:35 returns=1A54
-  service 1A54 up express 08:56 returns=1B57
-  service 1B55 down express 09:05 returns=1A56
-  service 1A56 up express 09:26
-  service 1B57 down express 09:35 returns=1A58
-  service 1A58 up express 09:56
-  service 6M70 down stone 08:22 late=12min returns=6M71
-  service 6M71 up stone 09:40
-  """
-
 test "the options to try take the place of the planner's own, and clear the backlog"
     with scenarios {
-  with_line(harden_head, saturday_morning, () => {
+  with_line(harden_plan, "", () => {
     expect part_of("plan --show 1 --cancel 2B11", "SUGGESTED") == """
       SUGGESTED CANCELLATIONS (alternating)
       The backlog won't clear: 3 trains arrive after 10:00:00 with delay and knock-on delay both over 10m00s.
@@ -1049,7 +930,7 @@ fn crane_among_locals() -> Text {
 }
 
 test "if one cancellation would do, no more are suggested" with scenarios {
-  with_line(harden_head, crane_among_locals(), () => {
+  with_line(harden_head(), crane_among_locals(), () => {
     expect part_of("plan --group 3 --show 3", "WITH") == """
       WITH CANCELLATIONS
       Order        Canceled  Total delay
@@ -1090,18 +971,6 @@ test "of single cancellations, the one with fewer services beats the one with le
       """
   })
 }
-
-const two_equal_ways = """
-  service U1 up local 08:05 returns=D1
-  service D1 down local 08:19
-  service D2 down stone 08:06 returns=U2
-  service U2 up stone 08:24
-  service U3 up local 08:09 returns=D3
-  service D3 down local 08:22
-  service U4 up local 08:10
-  service U5 up local 08:19
-  tolerance 3min
-  """
 
 test "of single cancellations that tie, the one that's written first is suggested" with scenarios {
   with_line(quarry_head, two_equal_ways, () => {
@@ -1193,7 +1062,7 @@ test "a mistake is reported with its own exit code, and no report" with scenario
 }
 
 test "a reader that goes away ends the tool with 141" with scenarios {
-  with_plan(meeting, () => {
+  with_plan(meeting_and_return, () => {
     process = scenarios.start_command("plan")
     process.close_output()
     expect process.wait_for_exit(1m) == 141
@@ -1201,7 +1070,8 @@ test "a reader that goes away ends the tool with 141" with scenarios {
 }
 
 test "a damaged plan is either refused or run to the end" (position: u16, new_byte: u8?) {
-  var bytes = copy "{plan_head}\ngradient 1km 2km 1%\nlimit 2km 3km 30mph up\n{meeting}".bytes
+  var bytes =
+    copy "{plan_head}\ngradient 1km 2km 1%\nlimit 2km 3km 30mph up\n{meeting_and_return}".bytes
   index = Int(position) % bytes.size
   if new_byte is some(byte) { bytes[index] = byte } else { bytes.truncate(index) }
   damaged = Plan.parse(bytes.utf8_lossy()) catch _ { return }

@@ -1,6 +1,6 @@
 import ./audit
 import ./random_plans
-import ./samples { plan_with }
+import ./samples { meeting, plan_with }
 import ./units { minute_text }
 
 fn suggested(plan: Plan, group: Group) -> Proposal {
@@ -8,7 +8,7 @@ fn suggested(plan: Plan, group: Group) -> Proposal {
 }
 
 test "nothing is canceled if the backlog clears" {
-  plan = plan_with("service D down railcar 08:00\nservice U up railcar 08:00")
+  plan = plan_with(meeting)
   expect suggested(plan, 1).cancellations.is_empty()
 }
 

@@ -2,7 +2,7 @@ import ./audit
 import ./delays { Charge }
 import ./model
 import ./random_plans
-import ./samples { plan_head, plan_with }
+import ./samples { meeting, plan_head, plan_with }
 
 fn runs_of(statements: Str, group: Group = 1) -> List<Run> {
   plan = plan_with(statements)
@@ -28,7 +28,7 @@ test "a lone train's delay is its late start and the limits, less its slack" {
 // D's tail clears at 5 km, after 270 s. U would have passed its signal after 120 s, and loses 20 s
 // more in starting from rest.
 test "an opposing train waits for the tail to clear, and then for the changeover" {
-  runs = runs_of("service D down railcar 08:00\nservice U up railcar 08:00\nchangeover 45s")
+  runs = runs_of("{meeting}\nchangeover 45s")
   expect runs[0].delay == 0
   expect runs[1].causes() == [:opposing(0), :changeover(0)]
   expect runs[1].ledger.charges[1].seconds == 45
