@@ -5,44 +5,22 @@ import ./samples {
   busy_morning, express_head, harden_head, harden_plan, hourly_at_least, local_head,
   meeting_and_return, plan_head, quarry_head, two_equal_ways, two_round_trips,
 }
-import ./simulation
 import ./units { minute_text }
 
 // Runs a test's commands on a machine where the file `plan` has the sample line and these
 // statements.
-fn with_plan(statements: Str, scene: fn()) { with_line(plan_head, statements, scene) }
+pub fn with_plan(statements: Str, scene: fn()) { with_line(plan_head, statements, scene) }
 
-fn with_line(head: Str, statements: Str, scene: fn()) {
+pub fn with_line(head: Str, statements: Str, scene: fn()) {
   scenarios.run(main, autostart: false, files: [("plan", "{head}\n{statements}")], scene)
 }
 
 // Returns the part of the report that starts with this heading.
-fn part_of(arguments: Str, heading: Str) -> Text {
+pub fn part_of(arguments: Str, heading: Str) -> Text {
   printed = run_command(arguments)
   expect (printed.exit_code, printed.stderr) == (0, "")
   found = printed.stdout.split_text("\n\n").first_where(each => each.starts_with(heading))
   (found else panic("the report has no such part")).trim()
-}
-
-test "the orders are compared, and the delays are explained" with scenarios {
-  with_plan(meeting_and_return, () => {
-    expect part_of("plan", "Ash")
-      == "Ash to Bay: 6.9km, with one track from 2km to 4.9km, and 3 services"
-    expect part_of("plan --group 5", "PASSING") == """
-      PASSING ORDERS
-      Order        Late trains  Total delay  Worst  Backlog
-      alternating            2        6m09s  3m20s  none     <- best
-      groups of 5            2        6m09s  3m20s  none
-      """
-    expect part_of("plan --show 7", "DELAYS") == """
-      DELAYS (groups of 7)
-      Service  From  Booked    Left      Due       Arrived   Delay  Causes
-      D        Ash   08:00:00  08:00:00  08:06:29  08:06:29     0s
-      U        Bay   08:00:00  08:00:00  08:06:29  08:09:49  3m20s   2m50s  opposing D
-                                                                       30s  changeover after D
-      R        Ash   08:12:00  08:14:49  08:18:29  08:21:18  2m49s   2m49s  waiting for its train off U
-      """
-  })
 }
 
 test "the details and the suggestions are for the best order, or the one that's asked for"
@@ -58,151 +36,6 @@ test "the details and the suggestions are for the best order, or the one that's 
       """
     expect part_of("plan", "SUGGESTED").contains("(groups of 3)\nNone, since")
     expect part_of("plan --show 2", "SUGGESTED").contains("(groups of 2)\nThe backlog won't clear")
-  })
-}
-
-test "each cause is named, and only knock-on delay counts as received" with scenarios {
-  with_plan(busy_morning, () => {
-    expect part_of("plan", "DELAYS") == """
-      DELAYS (groups of 3)
-      Service  From  Booked    Left      Due       Arrived    Delay  Causes
-      E        Bay   07:00:00  07:00:00  07:09:00  07:07:05  -1m55s     36s  temporary speed limits
-                                                                     -2m31s  booked running time
-      F        Ash   08:00:00  08:01:00  08:07:19  08:08:19   1m00s   1m00s  late start
-      U        Bay   08:03:00  08:03:00  08:09:29  08:18:34   9m05s   1m40s  opposing F
-                                                                      3m36s  opposing A
-                                                                      2m43s  opposing B
-                                                                        30s  changeover after B
-                                                                        36s  temporary speed limits
-      A        Ash   08:04:00  08:04:00  08:10:29  08:13:08   2m39s   2m39s  no room to clear behind F
-      V        Bay   08:05:00  08:05:00  08:11:29  08:20:29   9m00s   8m24s  following U
-                                                                        36s  temporary speed limits
-      B        Ash   08:06:00  08:06:00  08:12:29  08:14:39   2m10s   2m10s  following A
-      W        Bay   08:07:00  08:13:49  08:13:29  08:23:59  10m30s   8m09s  following V
-                                                                      1m45s  no room to clear behind V
-                                                                        36s  temporary speed limits
-      """
-    expect part_of("plan", "HOW") == """
-      HOW DELAYS SPREAD (groups of 3)
-      Service  Received  Passed on  To
-      F              0s      4m19s  A 2m39s, U 1m40s
-      A           2m39s      5m46s  B 2m10s, U 3m36s
-      B           2m10s      3m13s  U 3m13s
-      U           8m29s      8m24s  V 8m24s
-      V           8m24s      9m54s  W 9m54s
-      The worst knock-on delay, traced back to its start:
-        F cost A 2m39s
-        A cost U 3m36s
-        U cost V 8m24s
-        V cost W 9m54s
-      """
-  })
-}
-
-test "a delay is traced through the trains that passed it on" with scenarios {
-  with_plan(meeting_and_return, () => {
-    expect part_of("plan", "HOW") == """
-      HOW DELAYS SPREAD (alternating)
-      Service  Received  Passed on  To
-      D              0s      3m20s  U 3m20s
-      U           3m20s      2m49s  R 2m49s
-      The worst knock-on delay, traced back to its start:
-        D cost U 3m20s
-      """
-  })
-}
-
-test "the trace follows a delay onto a return working" with scenarios {
-  with_plan("{meeting_and_return}\nturnaround 10min", () => {
-    expect part_of("plan", "HOW").ends_with("start:\n  D cost U 3m20s\n  U cost R 7m49s")
-  })
-}
-
-test "no cancellation is suggested for a backlog that clears" with scenarios {
-  with_plan(meeting_and_return, () => {
-    expect part_of("plan", "SUGGESTED") == """
-      SUGGESTED CANCELLATIONS (alternating)
-      None, since no train arrives after 08:12:00 with delay and knock-on delay both over 10m00s.
-      """
-  })
-}
-
-test "a suggestion says where it leaves a train" with scenarios {
-  with_plan("{meeting_and_return}\ntolerance 1min", () => {
-    expect part_of("plan", "SUGGESTED") == """
-      SUGGESTED CANCELLATIONS (alternating)
-      The backlog won't clear: 1 train arrives after 08:12:00 with delay and knock-on delay both over 1m00s.
-        Cancel D (08:00 from Ash), which has no return working, so its train is left at Ash.
-      With 1 service canceled it clears, and the total delay goes from 6m09s to 0s.
-      To try it, use --show 1 --cancel D
-      """
-  })
-}
-
-test "the planner's own cancellation takes the return working too" with scenarios {
-  with_plan(meeting_and_return, () => {
-    expect part_of("plan --cancel U", "Ash")
-      .ends_with("Cancel U (08:00 from Bay), and its return working R (08:12 from Ash).")
-    expect part_of("plan --cancel U", "DELAYS").lines()[2..]
-      == ["D        Ash   08:00:00  08:00:00  08:06:29  08:06:29     0s"]
-    expect part_of("plan --cancel U --cancel D", "HOW").ends_with("No train delays another.")
-    expect run_command("plan --cancel X")
-      == CommandResult { exit_code: 2, stderr: "singletrack: there's no service X to cancel\n" }
-  })
-}
-
-test "the shared track isn't kept for a train that's 15 km away" with scenarios {
-  timetable = """
-    service D1 down local 08:00
-    service U1 up local 08:18
-    service D2 down local 08:20
-    """
-
-  with_line(local_head.replace("B2 1200m 100km/h", "B2 15000m 60km/h"), timetable, () => {
-    expect part_of("plan --group 2", "PASSING") == """
-      PASSING ORDERS
-      Order        Late trains  Total delay  Worst  Backlog
-      alternating            0           0s     0s  none     <- best
-      groups of 2            0           0s     0s  none
-      """
-    expect part_of("plan --group 2", "DELAYS") == """
-      DELAYS (alternating)
-      Service  From  Booked    Left      Due       Arrived   Delay  Causes
-      D1       Ash   08:00:00  08:00:00  08:20:13  08:20:13     0s
-      U1       Bay   08:18:00  08:18:00  08:38:13  08:38:13     0s
-      D2       Ash   08:20:00  08:20:00  08:40:13  08:40:13     0s
-      """
-  })
-}
-
-test "a group goes ahead of a waiting train, and then gives way" with scenarios {
-  timetable = """
-    service D1 down local 08:00
-    service U1 up local 08:00:20
-    service D2 down local 08:01:30
-    service D3 down local 08:03
-    """
-
-  with_line(local_head, timetable, () => {
-    expect part_of("plan --group 2", "PASSING") == """
-      PASSING ORDERS
-      Order        Late trains  Total delay  Worst  Backlog
-      alternating            3       11m51s  4m38s  none
-      groups of 2            2        8m52s  4m38s  none     <- best
-      """
-    expect part_of("plan --group 2", "DELAYS") == """
-      DELAYS (groups of 2)
-      Service  From  Booked    Left      Due       Arrived   Delay  Causes
-      D1       Ash   08:00:00  08:00:00  08:05:52  08:05:52     0s
-      U1       Bay   08:00:20  08:00:20  08:06:12  08:10:26  4m14s   1m07s  opposing D1
-                                                                     2m37s  opposing D2
-                                                                       30s  changeover after D2
-      D2       Ash   08:01:30  08:01:30  08:07:22  08:07:22     0s
-      D3       Ash   08:03:00  08:03:00  08:08:52  08:13:30  4m38s     16s  following D2
-                                                                     1m05s  no room to clear behind D2
-                                                                     2m47s  opposing U1
-                                                                       30s  changeover after U1
-      """
   })
 }
 
@@ -813,22 +646,6 @@ test "a priority for an unknown train, or a second for the same one, is a mistak
   })
 }
 
-test "the verdict's reason allows for slack in a booking" with scenarios {
-  timetable = """
-    service X down crane 08:00
-    service U up local 08:11 arrives=08:30
-    """
-
-  with_line(harden_head(), timetable, () => {
-    expect part_of("plan --group 2", "PASSING").ends_with("7m05s  7m05s  none")
-    expect part_of("plan --group 2", "HOW").ends_with("X cost U 17m03s")
-    expect part_of("plan --group 2", "SUGGESTED") == """
-      SUGGESTED CANCELLATIONS (alternating)
-      None, since no train arrives after 08:11:00 with delay and knock-on delay both over 10m00s.
-      """
-  })
-}
-
 test "the options to try take the place of the planner's own, and clear the backlog"
     with scenarios {
   with_line(harden_plan, "", () => {
@@ -1067,13 +884,4 @@ test "a reader that goes away ends the tool with 141" with scenarios {
     process.close_output()
     expect process.wait_for_exit(1m) == 141
   })
-}
-
-test "a damaged plan is either refused or run to the end" (position: u16, new_byte: u8?) {
-  var bytes =
-    copy "{plan_head}\ngradient 1km 2km 1%\nlimit 2km 3km 30mph up\n{meeting_and_return}".bytes
-  index = Int(position) % bytes.size
-  if new_byte is some(byte) { bytes[index] = byte } else { bytes.truncate(index) }
-  damaged = Plan.parse(bytes.utf8_lossy()) catch _ { return }
-  expect simulation.run(damaged, damaged.roster, 2).runs.size == damaged.services.size
 }

@@ -1,4 +1,5 @@
-import ./samples { plan_head, plan_with }
+import ./samples { meeting_and_return, plan_head, plan_with }
+import ./simulation
 
 const round_trip = "service D down railcar 08:00 returns=U\nservice U up railcar 08:20"
 
@@ -188,4 +189,13 @@ test "the shared sections are one stretch, with double track at both ends" {
   } else {
     expect line_of(Draft.parse(text)) fails Mistake { .. }
   }
+}
+
+test "a damaged plan is either refused or run to the end" (position: u16, new_byte: u8?) {
+  var bytes =
+    copy "{plan_head}\ngradient 1km 2km 1%\nlimit 2km 3km 30mph up\n{meeting_and_return}".bytes
+  index = Int(position) % bytes.size
+  if new_byte is some(byte) { bytes[index] = byte } else { bytes.truncate(index) }
+  damaged = Plan.parse(bytes.utf8_lossy()) catch _ { return }
+  expect simulation.run(damaged, damaged.roster, 2).runs.size == damaged.services.size
 }

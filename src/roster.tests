@@ -1,3 +1,7 @@
+import server/scenarios { CommandResult, run_command }
+import ./main { part_of, with_plan }
+import ./samples { meeting_and_return }
+
 // One train that shuttles to and fro as the services 0 to 4.
 fn shuttle() -> Roster {
   var diagram = Diagram(:down)
@@ -41,4 +45,28 @@ test "naming all that two rounds of cancellations listed leaves the same service
   suggested = in_turn.cancel_all(services_in(each(0..32)))
   _ = at_once.cancel_all((own + suggested).flat_map(listed => listed.services()))
   expect at_once.running() == in_turn.running()
+}
+
+test "the planner's own cancellation takes the return working too" with scenarios {
+  with_plan(meeting_and_return, () => {
+    expect part_of("plan --cancel U", "Ash")
+      .ends_with("Cancel U (08:00 from Bay), and its return working R (08:12 from Ash).")
+    expect part_of("plan --cancel U", "DELAYS").lines()[2..]
+      == ["D        Ash   08:00:00  08:00:00  08:06:29  08:06:29     0s"]
+    expect part_of("plan --cancel U --cancel D", "HOW").ends_with("No train delays another.")
+    expect run_command("plan --cancel X")
+      == CommandResult { exit_code: 2, stderr: "singletrack: there's no service X to cancel\n" }
+  })
+}
+
+test "a suggestion says where it leaves a train" with scenarios {
+  with_plan("{meeting_and_return}\ntolerance 1min", () => {
+    expect part_of("plan", "SUGGESTED") == """
+      SUGGESTED CANCELLATIONS (alternating)
+      The backlog won't clear: 1 train arrives after 08:12:00 with delay and knock-on delay both over 1m00s.
+        Cancel D (08:00 from Ash), which has no return working, so its train is left at Ash.
+      With 1 service canceled it clears, and the total delay goes from 6m09s to 0s.
+      To try it, use --show 1 --cancel D
+      """
+  })
 }

@@ -1,8 +1,10 @@
+import server/scenarios
 import ./audit
 import ./delays { Charge }
+import ./main { part_of, with_line }
 import ./model
 import ./random_plans
-import ./samples { meeting, plan_head, plan_with }
+import ./samples { local_head, meeting, plan_head, plan_with }
 
 fn runs_of(statements: Str, group: Group = 1) -> List<Run> {
   plan = plan_with(statements)
@@ -89,6 +91,30 @@ test "no train is held for a distant one, whatever the order" (meters: u16, lead
   expect near.service == 1 and near.delay == Int(lead)
 }
 
+test "the shared track isn't kept for a train that's 15 km away" with scenarios {
+  timetable = """
+    service D1 down local 08:00
+    service U1 up local 08:18
+    service D2 down local 08:20
+    """
+
+  with_line(local_head.replace("B2 1200m 100km/h", "B2 15000m 60km/h"), timetable, () => {
+    expect part_of("plan --group 2", "PASSING") == """
+      PASSING ORDERS
+      Order        Late trains  Total delay  Worst  Backlog
+      alternating            0           0s     0s  none     <- best
+      groups of 2            0           0s     0s  none
+      """
+    expect part_of("plan --group 2", "DELAYS") == """
+      DELAYS (alternating)
+      Service  From  Booked    Left      Due       Arrived   Delay  Causes
+      D1       Ash   08:00:00  08:00:00  08:20:13  08:20:13     0s
+      U1       Bay   08:18:00  08:18:00  08:38:13  08:38:13     0s
+      D2       Ash   08:20:00  08:20:00  08:40:13  08:40:13     0s
+      """
+  })
+}
+
 test "a wait for a group is blamed on the train that will be last off the shared track" {
   timetable = """
     service A down railcar 08:00
@@ -137,6 +163,37 @@ test "the passing order decides between queues, and waits for no train that isn'
   (group, order) =
     each((1, "0 5 1 6 2 3 4"), (2, "0 1 5 6 2 3 4"), (3, "0 1 2 5 6 3 4"), (9, "0 1 2 3 4 5 6"))
   expect runs_of(queues(5, 2), group).map(each => "{each.service}").join(" ") == order
+}
+
+test "a group goes ahead of a waiting train, and then gives way" with scenarios {
+  timetable = """
+    service D1 down local 08:00
+    service U1 up local 08:00:20
+    service D2 down local 08:01:30
+    service D3 down local 08:03
+    """
+
+  with_line(local_head, timetable, () => {
+    expect part_of("plan --group 2", "PASSING") == """
+      PASSING ORDERS
+      Order        Late trains  Total delay  Worst  Backlog
+      alternating            3       11m51s  4m38s  none
+      groups of 2            2        8m52s  4m38s  none     <- best
+      """
+    expect part_of("plan --group 2", "DELAYS") == """
+      DELAYS (groups of 2)
+      Service  From  Booked    Left      Due       Arrived   Delay  Causes
+      D1       Ash   08:00:00  08:00:00  08:05:52  08:05:52     0s
+      U1       Bay   08:00:20  08:00:20  08:06:12  08:10:26  4m14s   1m07s  opposing D1
+                                                                     2m37s  opposing D2
+                                                                       30s  changeover after D2
+      D2       Ash   08:01:30  08:01:30  08:07:22  08:07:22     0s
+      D3       Ash   08:03:00  08:03:00  08:08:52  08:13:30  4m38s     16s  following D2
+                                                                     1m05s  no room to clear behind D2
+                                                                     2m47s  opposing U1
+                                                                       30s  changeover after U1
+      """
+  })
 }
 
 test "a train is held at the entry until the long train ahead gives up its berth" {

@@ -1,4 +1,7 @@
+import server/scenarios
 import ./delays { Cause, Ledger }
+import ./main { part_of, with_plan }
+import ./samples { meeting_and_return }
 
 fn delayed(service: Size, charges: [(Cause, Int)]) -> Run {
   var ledger = Ledger()
@@ -20,4 +23,23 @@ test "the trace starts at the worst knock-on delay, and follows each service's l
 
   expect worst_chain(Outcome { group: 1, runs })
     == [Link { culprit: 1, victim: 3, seconds: 40 }, Link { culprit: 3, victim: 4, seconds: 80 }]
+}
+
+test "a delay is traced through the trains that passed it on" with scenarios {
+  with_plan(meeting_and_return, () => {
+    expect part_of("plan", "HOW") == """
+      HOW DELAYS SPREAD (alternating)
+      Service  Received  Passed on  To
+      D              0s      3m20s  U 3m20s
+      U           3m20s      2m49s  R 2m49s
+      The worst knock-on delay, traced back to its start:
+        D cost U 3m20s
+      """
+  })
+}
+
+test "the trace follows a delay onto a return working" with scenarios {
+  with_plan("{meeting_and_return}\nturnaround 10min", () => {
+    expect part_of("plan", "HOW").ends_with("start:\n  D cost U 3m20s\n  U cost R 7m49s")
+  })
 }
