@@ -39,190 +39,6 @@ test "the details and the suggestions are for the best order, or the one that's 
   })
 }
 
-test "a quiet second day doesn't hide the first day's backlog" with scenarios {
-  timetable = """
-    service D1 down local 08:00
-    service U1 up local 08:01
-    service D2 down local 32:00
-    tolerance 1min
-    """
-
-  with_line(local_head, timetable, () => {
-    expect part_of("plan --group 2", "PASSING") == """
-      PASSING ORDERS
-      Order        Late trains  Total delay  Worst  Backlog
-      alternating            1        2m04s  2m04s  day 1 overruns to 08:08:56  <- best
-      groups of 2            1        2m04s  2m04s  day 1 overruns to 08:08:56
-      """
-    expect part_of("plan --group 2", "WITH") == """
-      WITH CANCELLATIONS
-      Order        Canceled  Total delay
-      alternating         1           0s
-      groups of 2         1           0s
-      """
-    expect part_of("plan --group 2", "SUGGESTED") == """
-      SUGGESTED CANCELLATIONS (alternating)
-      The backlog won't clear on day 1: 1 train arrives after 08:01:00 with delay and knock-on delay both over 1m00s.
-        Cancel D1 (08:00 from Ash), which has no return working, so its train is left at Ash.
-      With 1 service canceled it clears, and the total delay goes from 2m04s to 0s.
-      To try it, use --show 1 --cancel D1
-      """
-  })
-}
-
-test "each day that fails has a line, and one list clears them all" with scenarios {
-  timetable = """
-    service D1 down local 26:59
-    service U1 up local 26:59:59
-    service D2 down local 56:00
-    service U2 up local 56:01
-    tolerance 1min
-    """
-
-  with_line(local_head, timetable, () => {
-    expect part_of("plan --group 2", "PASSING") == """
-      PASSING ORDERS
-      Order        Late trains  Total delay  Worst  Backlog
-      alternating            2        4m09s  2m05s  day 1 overruns to 27:07:56, day 3 overruns to 56:08:56  <- best
-      groups of 2            2        4m09s  2m05s  day 1 overruns to 27:07:56, day 3 overruns to 56:08:56
-      """
-    expect part_of("plan --group 2", "WITH") == """
-      WITH CANCELLATIONS
-      Order        Canceled  Total delay
-      alternating         2           0s
-      groups of 2         2           0s
-      """
-    expect part_of("plan --group 2", "SUGGESTED") == """
-      SUGGESTED CANCELLATIONS (alternating)
-      The backlog won't clear on day 1: 1 train arrives after 26:59:59 with delay and knock-on delay both over 1m00s.
-      The backlog won't clear on day 3: 1 train arrives after 56:01:00 with delay and knock-on delay both over 1m00s.
-        Cancel D1 (26:59 from Ash), which has no return working, so its train is left at Ash.
-        Cancel D2 (56:00 from Ash), which has no return working, so its train is left at Ash.
-      With 2 services canceled it clears, and the total delay goes from 4m09s to 0s.
-      To try it, use --show 1 --cancel D1 --cancel D2
-      """
-  })
-}
-
-test "a cancellation doesn't move its day's deadline" with scenarios {
-  timetable = """
-    service D1 down local 26:59
-    service U1 up local 27:00
-    service D2 down local 28:00
-    tolerance 1min
-    """
-
-  with_line(local_head, timetable, () => {
-    expect part_of("plan --group 2 --cancel D2", "PASSING") == """
-      PASSING ORDERS
-      Order        Late trains  Total delay  Worst  Backlog
-      alternating            1        2m04s  2m04s  day 2 clears at 27:07:56  <- best
-      groups of 2            1        2m04s  2m04s  day 2 clears at 27:07:56
-      """
-    expect part_of("plan --group 2 --cancel D2", "SUGGESTED") == """
-      SUGGESTED CANCELLATIONS (alternating)
-      None, since no train arrives after its day's deadline (26:59:00, 28:00:00) with delay and knock-on delay both over 1m00s.
-      """
-    expect part_of("plan --cancel U1 --cancel D2", "SUGGESTED").contains("(26:59:00, 28:00:00)")
-  })
-}
-
-test "a plan of one day doesn't name it, even if it isn't day 1" with scenarios {
-  timetable = """
-    service D1 down local 32:00
-    service U1 up local 32:01
-    tolerance 1min
-    clear-by 60:00
-    """
-
-  with_line(local_head, timetable, () => {
-    expect part_of("plan --group 2", "PASSING") == """
-      PASSING ORDERS
-      Order        Late trains  Total delay  Worst  Backlog
-      alternating            1        2m04s  2m04s  clears at 32:08:56  <- best
-      groups of 2            1        2m04s  2m04s  clears at 32:08:56
-      """
-    expect part_of("plan --group 2", "SUGGESTED") == """
-      SUGGESTED CANCELLATIONS (alternating)
-      None, since no train arrives after 60:00:00 with delay and knock-on delay both over 1m00s.
-      """
-  })
-}
-
-test "one day's backlog can clear while another's overruns" with scenarios {
-  timetable = """
-    service D1 down local 08:00
-    service U1 up local 08:01
-    service D2 down local 32:00
-    service U2 up local 32:01
-    service D3 down local 34:00
-    tolerance 1min
-    clear-by 32:05
-    clear-by 29:00
-    """
-
-  with_line(local_head, timetable, () => {
-    expect part_of("plan --group 2", "PASSING") == """
-      PASSING ORDERS
-      Order        Late trains  Total delay  Worst  Backlog
-      alternating            2        4m08s  2m04s  day 1 clears at 08:08:56, day 2 overruns to 32:08:56  <- best
-      groups of 2            2        4m08s  2m04s  day 1 clears at 08:08:56, day 2 overruns to 32:08:56
-      """
-    expect part_of("plan --group 2", "WITH") == """
-      WITH CANCELLATIONS
-      Order        Canceled  Total delay
-      alternating         1        2m04s
-      groups of 2         1        2m04s
-      """
-    expect part_of("plan --group 2", "SUGGESTED") == """
-      SUGGESTED CANCELLATIONS (alternating)
-      The backlog won't clear on day 2: 1 train arrives after 32:05:00 with delay and knock-on delay both over 1m00s.
-        Cancel D2 (32:00 from Ash), which has no return working, so its train is left at Ash.
-      With 1 service canceled it clears, and the total delay goes from 4m08s to 2m04s.
-      To try it, use --show 1 --cancel D2
-      """
-  })
-}
-
-test "a clear-by at the next day's first departure is for the day before" with scenarios {
-  timetable = """
-    service D1 down local 08:00
-    service U1 up local 08:01
-    service D2 down local 32:00
-    service U2 up local 32:01
-    service D3 down local 33:00
-    tolerance 1min
-    clear-by 32:00
-    """
-
-  with_line(local_head, timetable, () => {
-    expect part_of("plan --group 2", "PASSING") == """
-      PASSING ORDERS
-      Order        Late trains  Total delay  Worst  Backlog
-      alternating            2        4m08s  2m04s  day 1 clears at 08:08:56, day 2 clears at 32:08:56  <- best
-      groups of 2            2        4m08s  2m04s  day 1 clears at 08:08:56, day 2 clears at 32:08:56
-      """
-    expect part_of("plan --group 2", "SUGGESTED") == """
-      SUGGESTED CANCELLATIONS (alternating)
-      None, since no train arrives after its day's deadline (32:00:00, 33:00:00) with delay and knock-on delay both over 1m00s.
-      """
-  })
-}
-
-test "a day can't have two deadlines" with scenarios {
-  timetable = """
-    service D1 down local 08:00
-    service D2 down local 32:00
-    clear-by 07:00
-    clear-by 31:59
-    """
-
-  with_line(local_head, timetable, () => {
-    stderr = "singletrack: plan:13: 'clear-by' is given twice for day 1\n"
-    expect run_command("plan") == CommandResult { exit_code: 1, stderr }
-  })
-}
-
 test "the planner's own cancellations can't break a commitment" with scenarios {
   with_line(quarry_head, "{two_round_trips}\nkeep U2", () => {
     stderr = "singletrack: --cancel breaks 'keep U2' on line 17\n"

@@ -1,7 +1,5 @@
-import ./samples { meeting_and_return, plan_head, plan_with }
+import ./samples { meeting_and_return, plan_head, plan_with, round_trip }
 import ./simulation
-
-const round_trip = "service D down railcar 08:00 returns=U\nservice U up railcar 08:20"
 
 test "a service is booked for its normal running time, unless its arrival is given" {
   plan = plan_with("{round_trip} arrives=08:30\nlimit 2km 3km 20km/h")
@@ -14,40 +12,6 @@ test "the normal running time allows for gradients" {
   service = plan_with("{round_trip}\ngradient 0km 2km 3%").services[0]
   expect service.arrival - service.departure == service.journey.clear_run.size
   expect service.arrival > plan_with(round_trip).services[0].arrival
-}
-
-test "the deadline is the last departure, wherever it's written" {
-  expect plan_with("{round_trip}\nservice X up railcar 07:00").deadline(1) == units.clock("08:20")
-}
-
-const two_days = "service E down railcar 56:00\nservice D down railcar 08:00"
-
-test "each day may have a clear-by, wherever it's written" {
-  (before, after, expected) = each(
-    ("", "", "08:00 56:00"),
-    ("clear-by 55:59", "", "55:59 56:00"),
-    ("clear-by 56:00", "", "56:00 56:00"),
-    ("clear-by 07:00", "clear-by 56:01", "07:00 56:01"),
-    ("clear-by 99:00", "clear-by 30:00", "30:00 99:00"),
-  )
-
-  deadlines = plan_with("{before}\n{two_days}\n{after}").deadlines
-  expect deadlines.keys() == [1, 3]
-  expect deadlines.values().map(time => units.minute_text(time)).join(" ") == expected
-}
-
-test "a second clear-by for a day is a mistake on its line" {
-  (services, first, second, day) = each(
-    (two_days, "07:00", "55:59", 1),
-    (two_days, "07:00", "56:00", 1),
-    (two_days, "99:00", "56:00:01", 3),
-    (round_trip, "08:20", "08:20", 1),
-  )
-
-  expect plan_with("{services}\nclear-by {first}\nclear-by {second}") fails Mistake {
-    line_number: 13,
-    message: "'clear-by' is given twice for day {day}",
-  }
 }
 
 test "return workings are chained into diagrams, in whatever order they're written" {

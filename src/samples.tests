@@ -66,6 +66,8 @@ pub fn harden_head() -> Text {
   "{lines.join("\n")}\ntrain crane length=200m speed=15km/h accel=0.2m/s2 brake=0.3m/s2"
 }
 
+pub const round_trip = "service D down railcar 08:00 returns=U\nservice U up railcar 08:20"
+
 // U loses 200 s to D, and arrives at 08:09:49.
 pub const meeting = "service D down railcar 08:00\nservice U up railcar 08:00"
 
