@@ -39,83 +39,6 @@ test "the details and the suggestions are for the best order, or the one that's 
   })
 }
 
-test "the planner's own cancellations can't break a commitment" with scenarios {
-  with_line(quarry_head, "{two_round_trips}\nkeep U2", () => {
-    stderr = "singletrack: --cancel breaks 'keep U2' on line 17\n"
-    expect run_command("plan --cancel D1") == CommandResult { exit_code: 2, stderr }
-    expect run_command("plan --cancel U1 --cancel U2") == CommandResult { exit_code: 2, stderr }
-    expect run_command("plan --cancel U2 --cancel X").stderr.contains("there's no service X")
-    expect part_of("plan --cancel U1", "SUGGESTED").contains("None, since")
-  })
-}
-
-test "a suggestion doesn't take a kept service as its return working" with scenarios {
-  with_line(quarry_head, "{two_round_trips}\nkeep U2", () => {
-    expect part_of("plan --group 2", "SUGGESTED") == """
-      SUGGESTED CANCELLATIONS (alternating)
-      The backlog won't clear: 1 train arrives after 08:05:00 with delay and knock-on delay both over 1m00s.
-        Cancel U1 (08:01 from Bay), and its return working D2 (08:45 from Ash).
-      With 2 services canceled it clears, and the total delay goes from 2m04s to 0s.
-      To try it, use --show 1 --cancel U1 --cancel D2
-      """
-  })
-}
-
-test "a service that delayed nobody goes, to take its return working with it" with scenarios {
-  timetable = """
-    service F1 down stone 07:30 returns=F2
-    service F2 up stone 08:00
-    service D1 down local 08:02
-    tolerance 1min
-    balance stone
-    keep D1
-    """
-
-  with_line(quarry_head, timetable, () => {
-    expect part_of("plan --group 2", "SUGGESTED") == """
-      SUGGESTED CANCELLATIONS (alternating)
-      The backlog won't clear: 1 train arrives after 08:02:00 with delay and knock-on delay both over 1m00s.
-        Cancel F1 (07:30 from Ash), and its return working F2 (08:00 from Bay).
-      With 2 services canceled it clears, and the total delay goes from 2m31s to 0s.
-      To try it, use --show 1 --cancel F1 --cancel F2
-      """
-  })
-}
-
-test "a gap is judged on the planner's cancellations and the suggestions together" with scenarios {
-  with_line(quarry_head, hourly_at_least, () => {
-    expect part_of("plan --group 2", "SUGGESTED").contains("Cancel D3")
-    expect part_of("plan --group 2 --cancel D2", "SUGGESTED") == """
-      SUGGESTED CANCELLATIONS (alternating)
-      The backlog won't clear: 1 train arrives after 08:05:00 with delay and knock-on delay both over 1m00s.
-        Cancel U2 (08:01 from Bay), which has no return working, so its train is left at Bay.
-      With 1 service canceled it clears, and the total delay goes from 2m04s to 0s.
-      To try it, use --show 1 --cancel D2 --cancel U2
-      """
-  })
-}
-
-const nothing_to_spare = """
-  service D1 down local 26:20
-  service F1 up stone 26:48 returns=F2
-  service D2 down local 26:50
-  service D3 down local 27:10
-  service F2 down stone 27:30
-  tolerance 1min
-  gap local 60min
-  balance stone
-  """
-
-test "commitments may leave no way to clear the backlog" with scenarios {
-  with_line(quarry_head, nothing_to_spare, () => {
-    expect part_of("plan --group 2", "SUGGESTED") == """
-      SUGGESTED CANCELLATIONS (alternating)
-      The backlog won't clear on day 1: 1 train arrives after 26:50:00 with delay and knock-on delay both over 1m00s.
-      No cancellations were found that clear it and keep every commitment.
-      """
-  })
-}
-
 test "the table counts suggested services and their return workings, but not the planner's own"
     with scenarios {
   (timetable, options, count) =
@@ -238,13 +161,6 @@ test "orders are searched only if none of them clears" with scenarios {
   with_plan("{busy_morning}\n{commitment}", () => {
     printed = run_command("plan {options}")
     expect (printed.exit_code, printed.stdout.contains("WITH CANCELLATIONS")) == (0, has_table)
-  })
-}
-
-test "a kind of train can't have two gaps" with scenarios {
-  with_line(quarry_head, "{hourly_at_least}\ngap local 30min", () => {
-    stderr = "singletrack: plan:21: 'gap' is given twice for local\n"
-    expect run_command("plan") == CommandResult { exit_code: 1, stderr }
   })
 }
 

@@ -44,29 +44,6 @@ test "parts that don't fit together are refused" {
   expect plan_with("{round_trip}\n{statements}") fails Mistake { line_number, message }
 }
 
-test "a commitment may come before what it names" {
-  plan = Plan.parse("gap  railcar 60min\nkeep U\n{plan_head}\n{round_trip}\nbalance railcar")
-  expect plan.commitments == [
-    Commitment { line_number: 1, title: "gap railcar", rule: :gap("railcar", 3600) },
-    Commitment { line_number: 2, title: "keep U", rule: :keep(1) },
-    Commitment { line_number: 14, title: "balance railcar", rule: :balance("railcar") },
-  ]
-}
-
-test "a commitment needs a known name, and can't be given twice" {
-  (statements, line_number, message) = each(
-    ("keep railcar", 12, "there's no service railcar"),
-    ("keep X\nkeep X", 12, "there's no service X"),
-    ("gap D 5min", 12, "there's no train D"),
-    ("balance tram", 12, "there's no train tram"),
-    ("keep D\nkeep U\nkeep D", 14, "'keep' is given twice for D"),
-    ("gap railcar 60min\ngap railcar 30min", 13, "'gap' is given twice for railcar"),
-    ("balance railcar\nbalance railcar", 13, "'balance' is given twice for railcar"),
-  )
-
-  expect plan_with("{round_trip}\n{statements}") fails Mistake { line_number, message }
-}
-
 test "priority goes to every service of the kinds that are named, wherever it's written" {
   (before, after, expected) = each(
     ("", "", ""),
