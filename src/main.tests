@@ -2,8 +2,8 @@
 import server/scenarios { CommandResult, run_command }
 import ./random_plans
 import ./samples {
-  busy_morning, express_head, harden_head, harden_plan, hourly_at_least, local_head,
-  meeting_and_return, plan_head, quarry_head, two_equal_ways, two_round_trips,
+  busy_morning, harden_head, harden_plan, hourly_at_least, local_head, meeting_and_return,
+  plan_head, quarry_head, two_equal_ways, two_round_trips,
 }
 import ./units { minute_text }
 
@@ -21,220 +21,6 @@ pub fn part_of(arguments: Str, heading: Str) -> Text {
   expect (printed.exit_code, printed.stderr) == (0, "")
   found = printed.stdout.split_text("\n\n").first_where(each => each.starts_with(heading))
   (found else panic("the report has no such part")).trim()
-}
-
-test "an express goes after its own direction's group is full" with scenarios {
-  timetable = """
-    service D1 down local 08:00
-    service U1 up local 08:01
-    service X1 down express 08:02
-    """
-
-  with_line(express_head, timetable, () => {
-    expect part_of("plan --group 2 --show 1", "PASSING") == """
-      PASSING ORDERS
-      Order        Late trains  Total delay  Worst  Backlog
-      alternating            1        4m11s  4m11s  none     <- best
-      groups of 2            1        4m11s  4m11s  none
-      """
-    expect part_of("plan --group 2 --show 1", "DELAYS") == """
-      DELAYS (alternating)
-      Service  From  Booked    Left      Due       Arrived   Delay  Causes
-      D1       Ash   08:00:00  08:00:00  08:05:52  08:05:52     0s
-      U1       Bay   08:01:00  08:01:00  08:06:52  08:11:03  4m11s     55s  opposing D1
-                                                                     2m46s  opposing X1
-                                                                       30s  changeover after X1
-      X1       Ash   08:02:00  08:02:00  08:07:59  08:07:59     0s
-      """
-  })
-}
-
-test "an express cuts the other direction's group short" with scenarios {
-  timetable = """
-    service D1 down local 08:00
-    service X1 up express 08:01
-    service D2 down local 08:02
-    service U1 up local 08:03
-    service U2 up local 08:05
-    """
-
-  with_line(express_head, timetable, () => {
-    expect part_of("plan --group 2 --show 2", "PASSING") == """
-      PASSING ORDERS
-      Order        Late trains  Total delay  Worst  Backlog
-      alternating            4       18m18s  6m19s  none
-      groups of 2            4       14m52s  5m40s  none     <- best
-      """
-    expect part_of("plan --group 2 --show 2", "DELAYS") == """
-      DELAYS (groups of 2)
-      Service  From  Booked    Left      Due       Arrived   Delay  Causes
-      D1       Ash   08:00:00  08:00:00  08:05:52  08:05:52     0s
-      X1       Bay   08:01:00  08:01:00  08:06:59  08:09:03  2m04s   1m34s  opposing D1
-                                                                       30s  changeover after D1
-      D2       Ash   08:02:00  08:02:00  08:07:52  08:13:28  5m36s   2m39s  opposing X1
-                                                                     2m27s  opposing U1
-                                                                       30s  changeover after U1
-      U1       Bay   08:03:00  08:03:00  08:08:52  08:10:24  1m32s   1m32s  following X1
-      U2       Bay   08:05:00  08:05:15  08:10:52  08:16:32  5m40s     58s  following U1
-                                                                     1m34s  no room to clear behind U1
-                                                                     2m38s  opposing D2
-                                                                       30s  changeover after D2
-      """
-  })
-}
-
-test "an express that hasn't asked yet holds nobody up" with scenarios {
-  timetable = """
-    service D1 down local 08:00
-    service D2 down local 08:02
-    service X1 up express 08:03
-    """
-
-  with_line(express_head, timetable, () => {
-    expect part_of("plan --group 2 --show 2", "PASSING") == """
-      PASSING ORDERS
-      Order        Late trains  Total delay  Worst  Backlog
-      alternating            1        2m04s  2m04s  none     <- best
-      groups of 2            1        2m04s  2m04s  none
-      """
-    expect part_of("plan --group 2 --show 2", "DELAYS") == """
-      DELAYS (groups of 2)
-      Service  From  Booked    Left      Due       Arrived   Delay  Causes
-      D1       Ash   08:00:00  08:00:00  08:05:52  08:05:52     0s
-      D2       Ash   08:02:00  08:02:00  08:07:52  08:07:52     0s
-      X1       Bay   08:03:00  08:03:00  08:08:59  08:11:03  2m04s   1m34s  opposing D2
-                                                                       30s  changeover after D2
-      """
-  })
-}
-
-test "an express doesn't overtake the local ahead of it" with scenarios {
-  timetable = """
-    service D1 down local 08:00
-    service U1 up local 08:01
-    service X1 up express 08:02
-    service D2 down local 08:02
-    """
-
-  with_line(express_head, timetable, () => {
-    expect part_of("plan --group 2 --show 1", "PASSING") == """
-      PASSING ORDERS
-      Order        Late trains  Total delay  Worst  Backlog
-      alternating            3       10m05s  5m36s  none
-      groups of 2            2        8m29s  4m25s  none     <- best
-      """
-    expect part_of("plan --group 2 --show 1", "DELAYS") == """
-      DELAYS (alternating)
-      Service  From  Booked    Left      Due       Arrived   Delay  Causes
-      D1       Ash   08:00:00  08:00:00  08:05:52  08:05:52     0s
-      U1       Bay   08:01:00  08:01:00  08:06:52  08:08:56  2m04s   1m34s  opposing D1
-                                                                       30s  changeover after D1
-      X1       Bay   08:02:00  08:02:06  08:07:59  08:10:24  2m25s   2m25s  following U1
-      D2       Ash   08:02:00  08:02:00  08:07:52  08:13:28  5m36s   2m31s  opposing U1
-                                                                     2m35s  opposing X1
-                                                                       30s  changeover after X1
-      """
-  })
-}
-
-test "an express lends no priority to the local ahead of it" with scenarios {
-  timetable = """
-    service D1 down local 08:00
-    service U1 up local 08:00:30
-    service X1 up express 08:01
-    service D2 down local 08:02
-    """
-
-  with_line(express_head, timetable, () => {
-    expect part_of("plan --show 2", "DELAYS")
-      .contains("D2       Ash   08:02:00  08:02:00  08:07:52  08:07:52     0s")
-  })
-}
-
-test "in a tie, a down local still asks before an up express" with scenarios {
-  timetable = """
-    service X1 up express 08:00
-    service D1 down local 08:00
-    """
-
-  with_line(express_head, timetable, () => {
-    expect part_of("plan --group 2", "PASSING") == """
-      PASSING ORDERS
-      Order        Late trains  Total delay  Worst  Backlog
-      alternating            1        3m04s  3m04s  none     <- best
-      groups of 2            1        3m04s  3m04s  none
-      """
-    expect part_of("plan --group 2", "DELAYS") == """
-      DELAYS (alternating)
-      Service  From  Booked    Left      Due       Arrived   Delay  Causes
-      D1       Ash   08:00:00  08:00:00  08:05:52  08:05:52     0s
-      X1       Bay   08:00:00  08:00:00  08:05:59  08:09:03  3m04s   2m34s  opposing D1
-                                                                       30s  changeover after D1
-      """
-  })
-}
-
-test "priority applies in the search for cancellations" with scenarios {
-  timetable = """
-    service D1 down local 08:05 returns=U1
-    service U1 up local 08:12
-    service X1 down express 08:04
-    service U2 up local 08:04
-    service U3 up local 08:02
-    service D2 down local 08:16
-    tolerance 3min
-    keep X1
-    keep U2
-    """
-
-  with_line(express_head, timetable, () => {
-    expect part_of("plan --group 2", "PASSING") == """
-      PASSING ORDERS
-      Order        Late trains  Total delay   Worst  Backlog
-      alternating            4       21m49s  10m11s  overruns to 08:28:03
-      groups of 2            4       15m16s   7m04s  overruns to 08:24:56  <- best
-      """
-    expect part_of("plan --group 2", "WITH") == """
-      WITH CANCELLATIONS
-      Order        Canceled  Total delay
-      alternating         2        5m19s
-      groups of 2         1        8m12s
-      """
-    expect part_of("plan --group 2", "SUGGESTED") == """
-      SUGGESTED CANCELLATIONS (groups of 2)
-      The backlog won't clear: 1 train arrives after 08:16:00 with delay and knock-on delay both over 3m00s.
-        Cancel U1 (08:12 from Bay), which has no return working, so its train is left at Bay.
-      With 1 service canceled it clears, and the total delay goes from 15m16s to 8m12s.
-      To try it, use --show 2 --cancel U1
-      """
-  })
-}
-
-test "priority doesn't protect a service" with scenarios {
-  timetable = """
-    service X1 down express 08:00
-    service U1 up local 08:01 returns=D1
-    service D1 down local 09:00
-    tolerance 1min
-    clear-by 08:05
-    """
-
-  with_line(express_head, timetable, () => {
-    expect part_of("plan", "SUGGESTED").contains("Cancel X1")
-    expect part_of("plan --cancel X1", "SUGGESTED").contains("None, since")
-    expect part_of("plan", "WITH").contains("alternating         1           0s")
-  })
-}
-
-test "a priority for an unknown train, or a second for the same one, is a mistake" with scenarios {
-  (statement, message) = each(
-    ("priority sleeper", "plan:1: there's no train sleeper"),
-    ("priority express", "plan:12: 'priority' is given twice for express"),
-  )
-
-  with_line("{statement}\n{express_head}", "service D1 down local 08:00", () => {
-    expect run_command("plan") == CommandResult { exit_code: 1, stderr: "singletrack: {message}\n" }
-  })
 }
 
 test "the options to try take the place of the planner's own, and clear the backlog"

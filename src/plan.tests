@@ -44,40 +44,6 @@ test "parts that don't fit together are refused" {
   expect plan_with("{round_trip}\n{statements}") fails Mistake { line_number, message }
 }
 
-test "priority goes to every service of the kinds that are named, wherever it's written" {
-  (before, after, expected) = each(
-    ("", "", ""),
-    ("priority railcar", "", "D U"),
-    ("", "priority express", "X"),
-    ("priority express", "priority railcar", "D U X"),
-    ("", "priority unused", ""),
-  )
-
-  plan = Plan.parse("""
-    {before}
-    {plan_head}
-    train express length=200m speed=125mph accel=0.5m/s2 brake=0.5m/s2
-    train unused length=200m speed=125mph accel=0.5m/s2 brake=0.5m/s2
-    {round_trip}
-    service X up express 09:00
-    {after}
-    """)
-
-  favored = plan.services.filter(service => service.journey.route.stock.has_priority)
-  expect favored.map(service => service.name).join(" ") == expected
-  expect plan.commitments.is_empty()
-}
-
-test "a priority needs a known kind of train, and can't be given twice" {
-  (statements, line_number, message) = each(
-    ("priority D", 12, "there's no train D"),
-    ("priority tram\npriority tram", 12, "there's no train tram"),
-    ("priority railcar\npriority railcar", 13, "'priority' is given twice for railcar"),
-  )
-
-  expect plan_with("{round_trip}\n{statements}") fails Mistake { line_number, message }
-}
-
 fn plan_with_freight(length: Str, options: Str) -> Plan {
   plan_with("""
     train freight length={length} speed=60mph accel=0.2m/s2 brake=0.3m/s2

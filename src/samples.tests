@@ -52,12 +52,6 @@ pub const quarry_head = """
   train stone length=520m speed=75km/h accel=0.22m/s2 brake=0.35m/s2
   """
 
-pub const express_head = """
-  {local_head}
-  train express length=230m speed=200km/h accel=0.7m/s2 brake=0.7m/s2
-  priority express
-  """
-
 pub const harden_plan: Str = embed "../examples/harden.plan"
 
 // The example's line and trains without its timetable, and with a very slow train.

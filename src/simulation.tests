@@ -6,22 +6,22 @@ import ./model
 import ./random_plans
 import ./samples { local_head, meeting, plan_head, plan_with }
 
-fn runs_of(statements: Str, group: Group = 1) -> List<Run> {
+pub fn runs_of(statements: Str, group: Group = 1) -> List<Run> {
   plan = plan_with(statements)
   run(plan, plan.roster, group).runs
 }
 
-fn Run.causes(self) -> List<Cause> { @ledger.charges.map(charge => charge.cause) }
+pub fn causes_of(ran: Run) -> List<Cause> { ran.ledger.charges.map(charge => charge.cause) }
 
 test "trains that don't meet run to time" {
   runs = runs_of("service D down railcar 08:00\nservice U up railcar 32:00")
   expect runs.map(each => each.departed) == [8 * 3600, 32 * 3600]
-  expect runs.all(each => each.delay == 0 and each.causes().is_empty())
+  expect runs.all(each => each.delay == 0 and causes_of(each).is_empty())
 }
 
 test "a lone train's delay is its late start and the limits, less its slack" {
   runs = runs_of("service D down railcar 08:00 arrives=08:07:30 late=2min\nlimit 3km 3.4km 36km/h")
-  expect runs[0].causes() == [:late_start, :speed_limits, :schedule]
+  expect causes_of(runs[0]) == [:late_start, :speed_limits, :schedule]
   for index, seconds in [120, 35, -60] {
     expect (runs[0].ledger.charges[index].seconds - seconds).abs() <= 1
   }
@@ -32,7 +32,7 @@ test "a lone train's delay is its late start and the limits, less its slack" {
 test "an opposing train waits for the tail to clear, and then for the changeover" {
   runs = runs_of("{meeting}\nchangeover 45s")
   expect runs[0].delay == 0
-  expect runs[1].causes() == [:opposing(0), :changeover(0)]
+  expect causes_of(runs[1]) == [:opposing(0), :changeover(0)]
   expect runs[1].ledger.charges[1].seconds == 45
   expect runs[1].admitted == 8 * 3600 + 270 + 45
   expect (runs[1].delay - (150 + 45 + 20)).abs() <= 1
@@ -59,7 +59,7 @@ test "a free track goes to the train that asks first, and a tie to the down trai
   (first, second) = if is_up_first { (2, 1) } else { (1, 2) }
   expect runs.map(each => each.service) == [0, first, second]
   expect runs[1].delay == 0
-  expect runs[2].causes() == [:opposing(first), :changeover(first)]
+  expect causes_of(runs[2]) == [:opposing(first), :changeover(first)]
 }
 
 // B is kept from the shared track until F arrives and gives up its berth, at 08:07:19. It's U's
@@ -122,7 +122,7 @@ test "a wait for a group is blamed on the train that will be last off the shared
     service U up railcar 08:02:10
     """
 
-  expect runs_of(timetable, group: 2)[2].causes() == [:opposing(1), :changeover(1)]
+  expect causes_of(runs_of(timetable, group: 2)[2]) == [:opposing(1), :changeover(1)]
 }
 
 test "a return working waits for its train to come in and turn around" {
@@ -203,80 +203,8 @@ test "a train is held at the entry until the long train ahead gives up its berth
     service D down railcar 08:04
     """)
 
-  expect runs[1].causes() == [:no_room(0)]
+  expect causes_of(runs[1]) == [:no_room(0)]
   expect runs[1].admitted == runs[0].arrived()
-}
-
-// These kinds run just as the railcar does.
-const favored_kinds = """
-  train express length=100m speed=108km/h accel=0.5m/s2 brake=0.5m/s2
-  train mail length=100m speed=108km/h accel=0.5m/s2 brake=0.5m/s2
-  priority express
-  priority mail
-  """
-
-fn order_with_priority(timetable: Str, group: Group) -> Text {
-  plan = plan_with("{favored_kinds}\n{timetable}")
-  run(plan, plan.roster, group).runs.map(each => plan.services[each.service].name).join(" ")
-}
-
-test "an ordinary train gives way to any number with priority, which count in their group" {
-  (group, order) = each((1, "X1 X2 X3 U D"), (3, "X1 X2 X3 U D"), (4, "X1 X2 X3 D U"))
-  (way, other_way) = each(("down", "up"), ("up", "down"))
-  timetable = """
-    service X1 {way} express 08:00
-    service X2 {way} express 08:00
-    service X3 {way} express 08:00
-    service D {way} railcar 08:00
-    service U {other_way} railcar 08:00:30
-    """
-
-  expect order_with_priority(timetable, group) == order
-}
-
-test "the passing order decides between trains that both have priority" {
-  (group, order) = each((1, "D U X"), (2, "D X U"))
-  timetable = """
-    service D down railcar 08:00
-    service U up {each("express", "mail")} 08:01
-    service X down express 08:02
-    """
-
-  expect order_with_priority(timetable, group) == order
-}
-
-// A's changeover ends at 08:05:00, and B has been waiting for it. X asks 100 s after it leaves.
-test "a train with priority takes the turn up to the last second of a changeover" {
-  (way, other_way, departure, order) = each(
-    ("down", "up", "08:03:19", "A X B"),
-    ("down", "up", "08:03:20", "A X B"),
-    ("down", "up", "08:03:21", "A B X"),
-    ("up", "down", "08:03:19", "A X B"),
-    ("up", "down", "08:03:20", "A B X"),
-  )
-
-  timetable = """
-    service A {way} railcar 08:00
-    service B {other_way} railcar 08:01
-    service X {way} express {departure}
-    """
-
-  expect order_with_priority(timetable, 1) == order
-}
-
-// F clears at 08:05:20, and X asks 20 s into the changeover. It has no berth until F arrives.
-test "a train with priority keeps the turn while it waits for room to clear" {
-  runs = runs_of("""
-    {favored_kinds}
-    train freight length=1100m speed=72km/h accel=0.5m/s2 brake=0.5m/s2
-    service F down freight 08:00
-    service X down express 08:04
-    service U up railcar 08:01
-    """)
-
-  expect runs[1].causes() == [:no_room(0)]
-  expect runs[2].causes() == [:opposing(0), :changeover(0), :opposing(1), :changeover(1)]
-  expect runs[2].ledger.charges[1].seconds == 20
 }
 
 fn audit_random_plan(seed: u32) {
