@@ -46,6 +46,38 @@ test "the options go by booked time and then as written, and a dashed name is jo
   })
 }
 
+test "a last service is listed alone, and the options name it with the rest" with scenarios {
+  timetable = """
+    service B down local 09:00
+    service C up local 09:00
+    service A up local 07:00 returns=B
+    service -X down local 08:00
+    service U1 up local 08:01
+    service Z down local 09:00
+    tolerance 1min
+    clear-by 08:05
+    keep U1
+    """
+
+  with_line(local_head, timetable, () => {
+    arguments = "plan --group 2 --cancel Z --cancel B --cancel C"
+    expect part_of(arguments, "Ash") == """
+      Ash to Bay: 7.8km, with one track from 2.4km to 5.4km, and 6 services
+      With these changes:
+        Cancel C (09:00 from Bay), which has no return working, so its train is left at Bay.
+        Cancel B (09:00 from Ash), which has no return working, so its train is left at Ash.
+        Cancel Z (09:00 from Ash), which has no return working, so its train is left at Ash.
+      """
+    expect part_of(arguments, "SUGGESTED") == """
+      SUGGESTED CANCELLATIONS (alternating)
+      The backlog won't clear: 1 train arrives after 08:05:00 with delay and knock-on delay both over 1m00s.
+        Cancel -X (08:00 from Ash), which has no return working, so its train is left at Ash.
+      With 1 service canceled it clears, and the total delay goes from 2m04s to 0s.
+      To try it, use --show 1 --cancel=-X --cancel B --cancel C --cancel Z
+      """
+  })
+}
+
 // Every service that a report lists as canceled, by the planner or in its suggestions.
 fn canceled_in(printed: Str) -> Set<Text> {
   var names = Set<Text>()

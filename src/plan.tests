@@ -1,4 +1,4 @@
-import ./samples { meeting_and_return, plan_head, plan_with, round_trip }
+import ./samples { local_head, meeting_and_return, plan_head, plan_with, round_trip }
 import ./simulation
 
 test "a service is booked for its normal running time, unless its arrival is given" {
@@ -95,6 +95,34 @@ test "the shared sections are one stretch, with double track at both ends" {
     expect line.shared_to == line.shared_from + stretch.size
   } else {
     expect line_of(Draft.parse(text)) fails Mistake { .. }
+  }
+}
+
+test "a second clear-by is reported ahead of a commitment that's written before it" {
+  statements = """
+    keep Ghost
+    clear-by 09:00
+    clear-by 32:00
+    service D1 down local 08:00
+    service D2 down local 32:00
+    """
+
+  expect Plan.parse("{local_head}\n{statements}") fails Mistake {
+    line_number: 12,
+    message: "'clear-by' is given twice for day 1",
+  }
+}
+
+test "a priority is reported ahead of a return working or a commitment that's written before it" {
+  statements = """
+    service D1 down local 08:00 returns=U9
+    balance tram
+    priority sleeper
+    """
+
+  expect Plan.parse("{local_head}\n{statements}") fails Mistake {
+    line_number: 12,
+    message: "there's no train sleeper",
   }
 }
 

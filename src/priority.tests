@@ -159,6 +159,33 @@ test "the passing order decides between trains that both have priority" {
   expect order_with_priority(timetable, group) == order
 }
 
+test "expresses at both ends take turns, and each is blamed like any other train" with scenarios {
+  timetable = """
+    service X1 down express 08:00
+    service X2 up express 08:01
+    service X3 down express 08:02
+    """
+
+  with_line(express_head, timetable, () => {
+    arguments = "plan --group 2 --show 1"
+    expect part_of(arguments, "PASSING") == """
+      PASSING ORDERS
+      Order        Late trains  Total delay  Worst  Backlog
+      alternating            2        6m33s  4m22s  none
+      groups of 2            1        4m11s  4m11s  none     <- best
+      """
+    expect part_of(arguments, "DELAYS") == """
+      DELAYS (alternating)
+      Service  From  Booked    Left      Due       Arrived   Delay  Causes
+      X1       Ash   08:00:00  08:00:00  08:05:59  08:05:59     0s
+      X2       Bay   08:01:00  08:01:00  08:06:59  08:09:10  2m11s   1m41s  opposing X1
+                                                                       30s  changeover after X1
+      X3       Ash   08:02:00  08:02:00  08:07:59  08:12:21  4m22s   3m52s  opposing X2
+                                                                       30s  changeover after X2
+      """
+  })
+}
+
 // A's changeover ends at 08:05:00, and B has been waiting for it. X asks 100 s after it leaves.
 test "a train with priority takes the turn up to the last second of a changeover" {
   (way, other_way, departure, order) = each(

@@ -1,6 +1,6 @@
 import server/scenarios { CommandResult, run_command }
-import ./main { part_of, with_plan }
-import ./samples { meeting_and_return }
+import ./main { part_of, with_line, with_plan }
+import ./samples { local_head, meeting_and_return }
 
 // One train that shuttles to and fro as the services 0 to 4.
 fn shuttle() -> Roster {
@@ -56,6 +56,44 @@ test "the planner's own cancellation takes the return working too" with scenario
     expect part_of("plan --cancel U --cancel D", "HOW").ends_with("No train delays another.")
     expect run_command("plan --cancel X")
       == CommandResult { exit_code: 2, stderr: "singletrack: there's no service X to cancel\n" }
+  })
+}
+
+test "with every service canceled, there's still a report" with scenarios {
+  timetable = """
+    service D1 down local 08:00 returns=U1
+    service U1 up local 08:15
+    service D2 down local 32:00
+    """
+
+  with_line(local_head, timetable, () => {
+    printed = run_command("plan --width 24 --minutes 10 --group 2 --cancel D2 --cancel D1")
+    expect (printed.exit_code, printed.stderr) == (0, "")
+    expect printed.stdout.trim() == """
+      Ash to Bay: 7.8km, with one track from 2.4km to 5.4km, and 3 services
+      With these changes:
+        Cancel D1 (08:00 from Ash), and its return working U1 (08:15 from Bay).
+        Cancel D2 (32:00 from Ash), which has no return working, so its train is left at Ash.
+
+      PASSING ORDERS
+      Order        Late trains  Total delay  Worst  Backlog
+      alternating            0           0s     0s  none     <- best
+      groups of 2            0           0s     0s  none
+
+      TIME AND DISTANCE (alternating)
+      The shared track is between the ┊ lines. > and < are departures, and +N is minutes late.
+              A1 A2   S1  S2  B2  B1
+        Ash  ═══╪═══╡────┼───╞═══╪═══  Bay
+
+      DELAYS (alternating)
+      Service  From  Booked  Left  Due  Arrived  Delay  Causes
+
+      HOW DELAYS SPREAD (alternating)
+      No train delays another.
+
+      SUGGESTED CANCELLATIONS (alternating)
+      None, since no train arrives after its day's deadline (08:15:00, 32:00:00) with delay and knock-on delay both over 10m00s.
+      """
   })
 }
 

@@ -60,6 +60,27 @@ test "of single cancellations, the one with fewer services beats the one with le
   })
 }
 
+// D2 is booked earlier and would do too, but canceling it leaves 2 s of delay.
+test "of single cancellations that are as small, the one that leaves the least delay is suggested"
+    with scenarios {
+  timetable = """
+    service D1 down local 08:03
+    service D2 down local 08:05
+    service U1 up local 08:06
+    tolerance 1min
+    """
+
+  with_line(quarry_head, timetable, () => {
+    expect part_of("plan --group 1", "SUGGESTED") == """
+      SUGGESTED CANCELLATIONS (alternating)
+      The backlog won't clear: 1 train arrives after 08:06:00 with delay and knock-on delay both over 1m00s.
+        Cancel U1 (08:06 from Bay), which has no return working, so its train is left at Bay.
+      With 1 service canceled it clears, and the total delay goes from 2m04s to 0s.
+      To try it, use --show 1 --cancel U1
+      """
+  })
+}
+
 test "the one that's booked first beats the one that's written first" with scenarios {
   timetable = """
     service U1 up local 08:01
