@@ -5,7 +5,8 @@ import ./commitments
 import ./outcome { Outcome }
 import ./passing { Group }
 import ./plan { Plan }
-import ./recovery { Proposal }
+import ./proposal { Proposal }
+import ./recovery
 import ./simulation
 
 // The proposal is none if no cancellations were found for this order.

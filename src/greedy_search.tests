@@ -1,7 +1,11 @@
 // Which cancellations are suggested when no one of them would do.
 import server/scenarios
+import ./commitments
 import ./main { part_of, with_line }
-import ./samples { quarry_head }
+import ./recovery { check_suggestions, committed_plan, suggested }
+import ./samples { plan_with, quarry_head }
+import ./simulation
+import ./units { minute_text }
 
 test "a queue in one direction is a backlog too, and may need several cancellations"
     with scenarios {
@@ -37,4 +41,53 @@ test "a queue in one direction is a backlog too, and may need several cancellati
       To try it, use --show 1 --cancel D2 --cancel D5
       """
   })
+}
+
+// R misses the deadline. D1 delays U, which delays D2, which brings R's train.
+test "the candidates are the overdue services, and those whose delay reached them" {
+  plan = plan_with("""
+    service E down railcar 07:00
+    service D1 down railcar 08:00
+    service U up railcar 08:01:30
+    service D2 down railcar 08:01:40 returns=R
+    service R up railcar 08:13
+    tolerance 4min
+    """)
+
+  expect contributors(plan, simulation.run(plan, plan.roster, 2)) == [1, 2, 3, 4]
+}
+
+// In the first three plans, one for each passing order, two of the first choices are needless.
+test "every needless cancellation is taken back" {
+  check_suggestions(each(180, 661, 1976, 28, 143))
+}
+
+// One train falls further behind on each of 100 trips, and the last four miss the deadline.
+test "a few allowed cancellations aren't lost among many that are forbidden" {
+  var text = "clear-by 19:20\n"
+  for trip in 0..100 {
+    text.add("service T{trip} {["down", "up"][trip % 2]} railcar {minute_text(3600 + trip * 60)}")
+    text.add(if trip < 99 { " returns=T{trip + 1}\n" } else { "\n" })
+    if trip < 96 { text.add("keep T{trip}\n") }
+  }
+
+  expect suggested(plan_with(text), 1).choices() == [96, 97, 98, 99]
+}
+
+test "a way to remove a service is found just if an allowed cancellation takes it" (
+  seed: u32,
+  own: u8?,
+) {
+  plan = committed_plan(seed, own)
+  remaining = plan.roster
+  for unwanted in remaining.services() {
+    ways = remaining.services().filter(named => {
+      var after = copy remaining
+      _ = after.cancel_all([named])
+      commitments.are_kept(plan, after) and not after.services().has(unwanted)
+    })
+
+    found = ways_to_remove(plan, remaining, [unwanted])
+    expect found.is_empty() == ways.is_empty() and found.all(way => ways.has(way))
+  }
 }

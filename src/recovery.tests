@@ -1,10 +1,23 @@
+// What holds of the suggestions, whichever search finds them.
 import ./audit
+import ./proposal { may_cancel }
 import ./random_plans
+import ./roster { Cancellation }
 import ./samples { meeting, plan_with }
-import ./units { minute_text }
+import ./simulation
 
-fn suggested(plan: Plan, group: Group) -> Proposal {
+const second_day = 27 * 3600
+
+pub fn suggested(plan: Plan, group: Group) -> Proposal {
   suggest(plan, group) else panic("no cancellations were found")
+}
+
+// `own` picks a service that the planner has canceled already, if that's allowed.
+pub fn committed_plan(seed: u32, own: u8?) -> Plan {
+  var plan = Plan.parse(random_plans.committed_plan_text(seed))
+  service = Int(own else return plan) % plan.services.size
+  if may_cancel(plan, plan.roster, service) { _ = plan.roster.cancel_all([service]) }
+  plan
 }
 
 test "nothing is canceled if the backlog clears" {
@@ -34,8 +47,6 @@ test "on any plan, what's left can be run, and nobody is held too long at the en
   check_suggestions(seed)
 }
 
-const second_day = 27 * 3600
-
 test "the suggestions clear both days of a plan that runs past 27:00" (seed: u32) {
   set_time_limit(120s)
   check_suggestions(seed, start: second_day - 10 * 60)
@@ -48,12 +59,22 @@ test "the suggestions clear a plan with priority, by its rules" (seed: u32) {
   check_proposal(plan, group, suggested(plan, group))
 }
 
-// In the first three plans, one for each passing order, two of the first choices are needless.
-test "every needless cancellation is taken back" {
-  check_suggestions(each(180, 661, 1976, 28, 143))
+test "on any plan, suggestions keep its commitments, and one that would do isn't missed" (
+  seed: u32,
+  own: u8?,
+) {
+  set_time_limit(120s)
+  plan = committed_plan(seed, own)
+  group = 1 + Int(seed) % 3
+  if suggest(plan, group) is some(proposal) { return check_proposal(plan, group, proposal) }
+
+  for service in 0..plan.services.size {
+    trial = try_canceling(plan, group, [service])
+    expect not (commitments.are_kept(plan, trial.remaining) and backlog.clears(plan, trial.outcome))
+  }
 }
 
-fn check_suggestions(seed: u32, start: Int = 0) {
+pub fn check_suggestions(seed: u32, start: Int = 0) {
   plan = Plan.parse(random_plans.plan_text(seed, start))
   group = 1 + Int(seed) % 3
   expect plan.roster.services().size == plan.services.size
@@ -86,99 +107,5 @@ fn check_proposal(plan: Plan, group: Group, proposal: Proposal) {
     others = proposal.cancellations.filter(each => each != spared).map(each => each.service)
     fewer = try_canceling(plan, group, others)
     expect not backlog.clears(plan, fewer.outcome)
-  }
-}
-
-// E uses up a place in the down group, so D2 has to wait for U. Canceling R first doesn't help.
-test "the one cancellation that would do is found, even if its service delayed nobody" {
-  plan = plan_with("""
-    service E down railcar 07:00
-    service D1 down railcar 08:00
-    service U up railcar 08:01:30
-    service D2 down railcar 08:01:40 returns=R
-    service R up railcar 08:13
-    tolerance 4min
-    keep D1
-    keep U
-    keep D2
-    """)
-
-  expect contributors(plan, simulation.run(plan, plan.roster, 2)) == [1, 2, 3, 4]
-  expect suggested(plan, 2).choices() == [0]
-}
-
-// One train falls further behind on each of 100 trips, and the last four miss the deadline.
-test "a few allowed cancellations aren't lost among many that are forbidden" {
-  var text = "clear-by 19:20\n"
-  for trip in 0..100 {
-    text.add("service T{trip} {["down", "up"][trip % 2]} railcar {minute_text(3600 + trip * 60)}")
-    text.add(if trip < 99 { " returns=T{trip + 1}\n" } else { "\n" })
-    if trip < 96 { text.add("keep T{trip}\n") }
-  }
-
-  expect suggested(plan_with(text), 1).choices() == [96, 97, 98, 99]
-}
-
-// `own` picks a service that the planner has canceled already, if that's allowed.
-fn committed_plan(seed: u32, own: u8?) -> Plan {
-  var plan = Plan.parse(random_plans.committed_plan_text(seed))
-  service = Int(own else return plan) % plan.services.size
-  if may_cancel(plan, plan.roster, service) { _ = plan.roster.cancel_all([service]) }
-  plan
-}
-
-test "on any plan, suggestions keep its commitments, and one that would do isn't missed" (
-  seed: u32,
-  own: u8?,
-) {
-  set_time_limit(120s)
-  plan = committed_plan(seed, own)
-  group = 1 + Int(seed) % 3
-  if suggest(plan, group) is some(proposal) { return check_proposal(plan, group, proposal) }
-
-  for service in 0..plan.services.size {
-    trial = try_canceling(plan, group, [service])
-    expect not (commitments.are_kept(plan, trial.remaining) and backlog.clears(plan, trial.outcome))
-  }
-}
-
-test "on any plan, if one cancellation would do, the best such one is suggested" (
-  seed: u32,
-  own: u8?,
-  has_commitments: Bool,
-) {
-  set_time_limit(120s)
-  var plan = committed_plan(seed, own)
-  if not has_commitments { plan.commitments.clear() }
-  group = 1 + Int(seed) % 3
-  if backlog.clears(plan, simulation.run(plan, plan.roster, group)) { return }
-
-  var ways = List<(Int, Int, Int, Int)>()
-  for index, service in plan.services {
-    trial = try_canceling(plan, group, [index])
-    if commitments.are_kept(plan, trial.remaining) and backlog.clears(plan, trial.outcome) {
-      ways.push((trial.canceled_count(), trial.outcome.total_delay(), service.departure, index))
-    }
-  }
-
-  (_, _, _, best) = ways.min() else return
-  expect suggested(plan, group).cancellations.map(each => each.service) == [best]
-}
-
-test "a way to remove a service is found just if an allowed cancellation takes it" (
-  seed: u32,
-  own: u8?,
-) {
-  plan = committed_plan(seed, own)
-  remaining = plan.roster
-  for unwanted in remaining.services() {
-    ways = remaining.services().filter(named => {
-      var after = copy remaining
-      _ = after.cancel_all([named])
-      commitments.are_kept(plan, after) and not after.services().has(unwanted)
-    })
-
-    found = ways_to_remove(plan, remaining, [unwanted])
-    expect found.is_empty() == ways.is_empty() and found.all(way => ways.has(way))
   }
 }

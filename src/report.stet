@@ -6,7 +6,7 @@ import ./delays { Cause }
 import ./outcome { Outcome, Run }
 import ./passing { Group, order_name }
 import ./plan { Plan }
-import ./recovery { Proposal }
+import ./proposal { Proposal }
 import ./roster { Cancellation }
 import ./units { clock_text, distance_text, span_text }
 

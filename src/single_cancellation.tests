@@ -1,7 +1,9 @@
 // Which cancellation is suggested when one would do.
 import server/scenarios
 import ./main { part_of, with_line }
-import ./samples { harden_head, local_head, quarry_head, two_equal_ways }
+import ./recovery { committed_plan, suggested }
+import ./samples { harden_head, local_head, plan_with, quarry_head, two_equal_ways }
+import ./simulation
 import ./units { minute_text }
 
 // Five units work a local each way every 8 minutes, and a crane gets in among them.
@@ -33,6 +35,25 @@ test "if one cancellation would do, no more are suggested" with scenarios {
       To try it, use --show 3 --cancel X
       """
   })
+}
+
+// E is blamed for nothing, but it uses up a place in the down group, so D2 has to wait for U.
+test "the one cancellation that would do is found, even if its service delayed nobody" {
+  plan = plan_with("""
+    service E down railcar 07:00
+    service D1 down railcar 08:00
+    service U up railcar 08:01:30
+    service D2 down railcar 08:01:40 returns=R
+    service R up railcar 08:13
+    tolerance 4min
+    keep D1
+    keep U
+    keep D2
+    """)
+
+  runs = simulation.run(plan, plan.roster, 2).runs
+  expect runs.all(run => not run.ledger.by_culprit().has(0))
+  expect suggested(plan, 2).choices() == [0]
 }
 
 test "of single cancellations, the one with fewer services beats the one with less delay"
@@ -103,4 +124,27 @@ test "of single cancellations that tie, the one that's written first is suggeste
       To try it, use --show 1 --cancel D1
       """
   })
+}
+
+test "on any plan, if one cancellation would do, the best such one is suggested" (
+  seed: u32,
+  own: u8?,
+  has_commitments: Bool,
+) {
+  set_time_limit(120s)
+  var plan = committed_plan(seed, own)
+  if not has_commitments { plan.commitments.clear() }
+  group = 1 + Int(seed) % 3
+  if backlog.clears(plan, simulation.run(plan, plan.roster, group)) { return }
+
+  var ways = List<(Int, Int, Int, Int)>()
+  for index, service in plan.services {
+    trial = try_canceling(plan, group, [index])
+    if commitments.are_kept(plan, trial.remaining) and backlog.clears(plan, trial.outcome) {
+      ways.push((trial.canceled_count(), trial.outcome.total_delay(), service.departure, index))
+    }
+  }
+
+  (_, _, _, best) = ways.min() else return
+  expect suggested(plan, group).cancellations.map(each => each.service) == [best]
 }
