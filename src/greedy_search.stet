@@ -7,7 +7,7 @@ import ./plan { Plan }
 import ./proposal { Proposal, may_cancel, try_canceling }
 import ./roster { Roster }
 
-// How many candidates are tried for each cancellation. More would be slower on a long timetable.
+// How many candidates this search tries in each round. More would be slower on a long timetable.
 const shortlist_size = 24
 
 // This always ends, since each round cancels a service, and an empty timetable has no backlog.
@@ -49,7 +49,6 @@ fn cancel_one_more(plan: Plan, proposal: Proposal, candidates: [Size]) -> Propos
 
 // The allowed cancellations that would each remove one of these services.
 fn ways_to_remove(plan: Plan, remaining: Roster, take unwanted: List<Size>) -> List<Size> {
-  if plan.commitments.is_empty() { return unwanted }
   ways = parallel.map(unwanted, service => way_to_remove(plan, remaining, service))
   Set.of(ways.filter_map(way => way)).keys()
 }
@@ -85,6 +84,9 @@ fn shortlist(services: [Size]) -> List<Size> {
   List.filled_by(count, index => services[index * services.size / count])
 }
 
+// Puts back a cancellation that the others have made needless, if there is one. That can't break a
+// commitment. `keep` and `gap` only gain from more services, and a `balance` holds just if each of
+// its cancellations is a round trip within one day, so it holds for any fewer.
 fn reinstate_one(plan: Plan, proposal: Proposal) -> Proposal? {
   claim if result is some(smaller) { backlog.clears(plan, smaller.outcome) }
   claim if result is some(smaller) { smaller.outcome.group == proposal.outcome.group }

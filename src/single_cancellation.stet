@@ -7,7 +7,12 @@ import ./passing { Group }
 import ./plan { Plan }
 import ./proposal { Proposal, may_cancel, try_canceling }
 
-// The best of the single cancellations that would do.
+// A cancellation that would do, and what it costs. It doesn't keep the runs, since there may be one
+// of these for every service.
+data Way { service: Size, canceled_count: Int, total_delay: Int }
+
+// Of the single cancellations that would do, the best takes the fewest services, then leaves the
+// least delay, and then is booked first.
 pub fn clear_at_once(plan: Plan, group: Group) -> Proposal? {
   claim if result is some(found) {
     backlog.clears(plan, found.outcome) and found.outcome.group == group
@@ -21,15 +26,17 @@ pub fn clear_at_once(plan: Plan, group: Group) -> Proposal? {
     }
   }
 
-  ranks = parallel.map(plan.roster.services(), service => rank_alone(plan, group, service))
-  (_, _, (_, best)) = try ranks.filter_map(rank => rank).min()
-  try_canceling(plan, group, [best])
+  trials = parallel.map(plan.roster.services(), service => try_alone(plan, group, service))
+  ways = trials.filter_map(way => way)
+  best =
+    try ways.min_by(way => (way.canceled_count, way.total_delay, plan.booking_order(way.service)))
+  try_canceling(plan, group, [best.service])
 }
 
-// The least is the best. Returns none unless canceling just this service is allowed, and clears.
-fn rank_alone(plan: Plan, group: Group, service: Size) -> (Int, Int, (Int, Size))? {
+// Returns none unless canceling just this service is allowed, and clears every day.
+fn try_alone(plan: Plan, group: Group, service: Size) -> Way? {
   if not may_cancel(plan, plan.roster, service) { return none }
   trial = try_canceling(plan, group, [service])
   if not backlog.clears(plan, trial.outcome) { return none }
-  (trial.canceled_count(), trial.outcome.total_delay(), plan.booking_order(service))
+  Way { service, canceled_count: trial.canceled_count(), total_delay: trial.outcome.total_delay() }
 }
