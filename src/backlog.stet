@@ -45,9 +45,3 @@ pub fn last_arrival(plan: Plan, outcome: Outcome, day: Int) -> Int? {
     })
     .max()
 }
-
-// The best order is one that clears, and then the one with the least delay. The first wins a tie.
-pub fn best(plan: Plan, outcomes: [Outcome]) -> read Outcome {
-  outcomes.min_by(each => (not clears(plan, each), each.total_delay()))
-    else panic("no order was run")
-}

@@ -162,10 +162,3 @@ test "a plan of one day doesn't name it, even if it isn't day 1" with scenarios 
       """
   })
 }
-
-test "an order that clears beats one with less delay that doesn't" {
-  plan = plan_with("tolerance 0s\n{meeting}")
-  outcomes =
-    ["", "late=60min", "late=30min"].map(late => alternating(plan_with("{meeting} {late}")))
-  expect best(plan, outcomes).total_delay() == 1800
-}

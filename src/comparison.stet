@@ -12,10 +12,16 @@ import ./simulation
 // The proposal is none if no cancellations were found for this order.
 pub data Search { group: Group, proposal: Proposal? }
 
-// There's a search for each order if the choice depends on them, and otherwise for none.
-pub data Comparison { outcomes: List<Outcome>, searches: List<Search> }
+// If no order clears, the choice depends on what each would cancel, so there's a search for each.
+pub type Finding = some_order_clears | none_clears(searches: List<Search>)
 
-// The groups are in rising order, so that the smaller wins a tie.
+// The outcomes and any searches are in the order that the groups were given.
+pub type Comparison {
+  pub readonly outcomes: List<Outcome>,
+  pub readonly finding: Finding,
+  pub readonly best: Group,
+}
+
 pub fn Comparison.new(plan: Plan, groups: [Group]) -> Comparison {
   // No report is made of a timetable that breaks a commitment.
   proved require commitments.all_hold(plan, plan.roster)
@@ -24,36 +30,49 @@ pub fn Comparison.new(plan: Plan, groups: [Group]) -> Comparison {
   claim if every each in result.outcomes { not backlog.clears(plan, each) } {
     every group in groups {
       if recovery.suggest(plan, group) returns some(other)
-          and result.best(plan) returns best
-          and result.proposal(plan, best) returns shown {
+          and result.search_or_reuse(plan, result.best) returns shown {
         shown is some(chosen) and chosen.canceled_count() <= other.canceled_count()
       }
     }
   }
 
   outcomes = parallel.map(groups, group => simulation.run(plan, plan.roster, group))
-  if outcomes.any(each => backlog.clears(plan, each)) {
-    return Comparison { outcomes, searches: [] }
+  finding: Finding = if outcomes.any(each => backlog.clears(plan, each)) {
+    :some_order_clears
+  } else {
+    :none_clears(groups.map(group => Search { group, proposal: recovery.suggest(plan, group) }))
   }
 
-  searches = groups.map(group => Search { group, proposal: recovery.suggest(plan, group) })
-  Comparison { outcomes, searches }
+  best = best_order(plan, outcomes, finding)
+  Comparison { outcomes, finding, best }
 }
 
-pub fn Comparison.best(self, plan: Plan) -> Group {
-  found = @searches.filter_map(search => search.proposal)
-  cheapest = found.min_by(each => (each.canceled_count(), each.outcome.total_delay()))
-    else return backlog.best(plan, @outcomes).group
-  cheapest.outcome.group
+// The best order is one that clears, or else one whose suggestions cancel the fewest services, if
+// any were found. Of those, it leaves the least delay, and then it has the smaller groups.
+fn best_order(plan: Plan, outcomes: [Outcome], finding: Finding) -> Group {
+  if finding is :none_clears(searches) {
+    found = searches.filter_map(search => search.proposal)
+    cheapest =
+      found.min_by(each => (each.canceled_count(), each.outcome.total_delay(), each.outcome.group))
+    if cheapest is some(chosen) { return chosen.outcome.group }
+  }
+
+  best = outcomes.min_by(each => (not backlog.clears(plan, each), each.total_delay(), each.group))
+    else panic("no order was run")
+  best.group
 }
 
 pub fn Comparison.outcome(self, group: Group) -> read Outcome {
   @outcomes.first_where(each => each.group == group) else panic("that order wasn't run")
 }
 
-// Searches now, unless that has been done already.
-pub fn Comparison.proposal(self, plan: Plan, group: Group) -> Proposal? {
-  search =
-    @searches.first_where(each => each.group == group) else return recovery.suggest(plan, group)
-  search.proposal
+// Searches for an order's cancellations, which can take minutes, unless the comparison already has.
+pub fn Comparison.search_or_reuse(self, plan: Plan, group: Group) -> Proposal? {
+  match @finding {
+    :some_order_clears => recovery.suggest(plan, group)
+    :none_clears(searches) => {
+      search = searches.first_where(each => each.group == group) else panic("that order wasn't run")
+      search.proposal
+    }
+  }
 }

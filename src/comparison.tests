@@ -1,7 +1,9 @@
 // Which order is the best, and the table of what each would have to cancel.
 import server/scenarios { run_command }
 import ./main { part_of, with_line, with_plan }
-import ./samples { busy_morning, hourly_at_least, quarry_head, two_equal_ways, two_round_trips }
+import ./samples {
+  busy_morning, hourly_at_least, meeting, plan_with, quarry_head, two_equal_ways, two_round_trips,
+}
 
 const down_queue = """
   service D1 down local 08:05
@@ -14,6 +16,16 @@ const down_queue = """
   keep D4
   keep U1
   """
+
+// The first has the least delay, but overruns. In the others, U starts too late to meet D.
+test "an order that clears beats one with less delay that doesn't" {
+  outcomes = [(1, ""), (2, "late=60min"), (3, "late=30min")].map(((group, late)) => {
+    plan = plan_with("{meeting} {late}")
+    simulation.run(plan, plan.roster, Group(group))
+  })
+
+  expect best_order(plan_with("tolerance 0s\n{meeting}"), outcomes, :some_order_clears) == 3
+}
 
 test "the details and the suggestions are for the best order, or the one that's asked for"
     with scenarios {
@@ -127,6 +139,12 @@ test "of orders whose cancellations tie, the best has the smaller groups" with s
       groups of 2         1       11m05s
       """
   })
+}
+
+// The orders all clear, or all need one cancellation, or have none to spare.
+test "a tie goes to the smaller groups, in whatever order they're compared" {
+  settings = each("", "tolerance 1min", "tolerance 1min\nkeep D\nkeep U")
+  expect Comparison(plan_with("{meeting}\n{settings}"), [3, 2, 4]).best == 2
 }
 
 test "an order with cancellations found beats one with none" with scenarios {

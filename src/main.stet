@@ -25,6 +25,7 @@ Options is cli.Cli {
   plan as "PLAN", groups as "--group N", show as "--show N", cancel as "--cancel SERVICE"
 }
 
+// The report lists the orders with the smallest groups first.
 fn Options.groups_to_compare(self) -> List<Group> {
   var groups: List<Group> = if @groups.is_empty() { [2, 3, 4] } else { @groups }
   groups.push(1)
@@ -54,14 +55,15 @@ fn cancel(edit plan: Plan, names: [Text]) -> List<Cancellation> {
 fn study(take plan: Plan, options: Options) -> Text {
   canceled = cancel(edit plan, options.cancel)
   orders = Comparison(plan, options.groups_to_compare())
-  shown = orders.outcome(options.show else orders.best(plan))
+  shown = orders.outcome(options.show else orders.best)
+  suggested = orders.search_or_reuse(plan, shown.group)
   parts = [
     report.introduction(plan, canceled),
     report.order_tables(plan, orders),
     chart.draw(plan, shown, chart.Scale { width: options.width, minutes: options.minutes }),
     report.delay_table(plan, shown),
     spread.describe(plan, shown),
-    report.suggestions(plan, shown, orders.proposal(plan, shown.group)),
+    report.suggestions(plan, shown, suggested),
   ]
 
   parts.join("\n")

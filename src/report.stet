@@ -25,8 +25,11 @@ pub fn introduction(plan: Plan, canceled: [Cancellation]) -> Text {
 }
 
 pub fn order_tables(plan: Plan, orders: Comparison) -> Text {
-  table = passing_orders(plan, orders.outcomes, orders.best(plan))
-  if orders.searches.is_empty() { table } else { "{table}\n{with_cancellations(orders.searches)}" }
+  table = passing_orders(plan, orders.outcomes, orders.best)
+  match orders.finding {
+    :some_order_clears => table
+    :none_clears(searches) => "{table}\n{with_cancellations(searches)}"
+  }
 }
 
 fn passing_orders(plan: Plan, outcomes: [Outcome], best: Group) -> Text {
