@@ -1,4 +1,4 @@
-// Reads the statements of a plan file, one line at a time. The plan module checks that they fit
+// Reads the statements of a plan file, one line at a time. Plan.parse checks that they fit
 // together. README.md describes the format.
 import ./railway { Direction, Gradient, Limit, Section, Stock }
 import ./units { BadValue, Distance, Seconds }
@@ -7,6 +7,15 @@ import ./units { BadValue, Distance, Seconds }
 pub data Mistake { line_number: Int?, message: Text }
 
 pub data Numbered<T> { line_number: Int, value: T }
+
+// A mistake that no one line is to blame for.
+pub fn lacks(what: Str) -> Mistake {
+  Mistake { line_number: none, message: "the plan needs {what}" }
+}
+
+pub fn blame<T>(entry: Numbered<T>, message: Str) -> Mistake {
+  Mistake { line_number: entry.line_number, message }
+}
 
 pub data SectionEntry { section: Section, is_shared: Bool }
 

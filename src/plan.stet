@@ -1,7 +1,7 @@
 // A plan whose parts are known to fit together, so that every service in it can be run.
 import ./commitments { Commitment, Rule }
 import ./days
-import ./draft { CommitmentEntry, Draft, Mistake, Numbered, ServiceEntry }
+import ./draft { CommitmentEntry, Draft, Numbered, ServiceEntry, blame, lacks }
 import ./interlocking
 import ./motion
 import ./railway { Direction, Line, Stock }
@@ -57,7 +57,7 @@ pub fn Plan.parse(text: Str) -> Plan {
     turnaround: given.turnaround else default_turnaround,
     changeover: given.changeover else default_changeover,
     tolerance: given.tolerance else default_tolerance,
-    deadlines: deadlines_of(services.map(service => service.departure), given.clear_by),
+    deadlines: days.deadlines_of(services.map(service => service.departure), given.clear_by),
     commitments: commitments_of(given),
   }
 }
@@ -80,14 +80,6 @@ pub fn Plan.deadline(self, day: Int) -> Int {
 }
 
 pub fn Plan.has_several_days(self) -> Bool { @deadlines.size > 1 }
-
-fn lacks(what: Str) -> Mistake {
-  Mistake { line_number: none, message: "the plan needs {what}" }
-}
-
-fn blame<T>(entry: Numbered<T>, message: Str) -> Mistake {
-  Mistake { line_number: entry.line_number, message }
-}
 
 fn line_of(given: Draft) -> Line {
   first_station = given.first_station else fail lacks("a 'from' station")
@@ -194,62 +186,6 @@ fn journey_of(entry: Numbered<ServiceEntry>, line: Line, stock: Stock) -> Journe
 
     fail blame(entry, "{train} couldn't {action} at {units.distance_text(place)}")
   }
-}
-
-fn deadlines_of(departures: [Int], clear_by: [Numbered<Seconds>]) -> Map<Int, Int> {
-  // It's refused just if two are for the same day.
-  claim succeeds == every index, entry in clear_by {
-    every earlier in clear_by[..index] {
-      days.day_to_clear(departures, earlier.value) != days.day_to_clear(departures, entry.value)
-    }
-  }
-
-  // Each clear-by sets its day's deadline, and the other days keep their last departures.
-  claim if succeeds {
-    every entry in clear_by {
-      result.get(days.day_to_clear(departures, entry.value)) == entry.value
-    }
-  }
-
-  claim if succeeds {
-    every day: Int {
-      result.get(day) == days.last_departures(departures).get(day)
-        or any entry in clear_by { days.day_to_clear(departures, entry.value) == day }
-    }
-  }
-
-  // No day's backlog is let off because a later day is quiet.
-  claim if succeeds {
-    every day, deadline in result {
-      every departure in departures {
-        if days.day_of(departure) > day { deadline <= departure }
-      }
-    }
-  }
-
-  // No clear-by makes a later day clear before its first train has left.
-  claim if succeeds {
-    every day, deadline in result {
-      days.last_departures(departures).get(day) == deadline
-        or (every departure in departures { day <= days.day_of(departure) })
-        or any departure in departures { days.day_of(departure) == day and departure < deadline }
-    }
-  }
-
-  var deadlines = days.last_departures(departures), replaced = Set<Int>()
-  for index, entry in clear_by {
-    invariant every day: Int {
-      replaced.has(day)
-        == any earlier in clear_by[..index] { days.day_to_clear(departures, earlier.value) == day }
-    }
-
-    day = days.day_to_clear(departures, entry.value)
-    if replaced.has(day) { fail blame(entry, "'clear-by' is given twice for day {day}") }
-    replaced.add(day)
-    deadlines[day] = entry.value
-  }
-
-  deadlines
 }
 
 // Returns each service's return working.

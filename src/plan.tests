@@ -1,3 +1,4 @@
+import ./draft { Mistake }
 import ./samples { local_head, meeting_and_return, plan_head, plan_with, round_trip }
 import ./simulation
 
