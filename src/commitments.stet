@@ -3,6 +3,7 @@
 part assurances
 
 import ./days
+import ./draft { CommitmentEntry, Draft, Keyword, Numbered, blame }
 import ./plan { Plan, Service }
 import ./railway { Direction }
 import ./roster { Diagram, Roster }
@@ -10,8 +11,39 @@ import ./units { Seconds }
 
 pub type Rule = keep(service: Size) | gap(kind: Text, longest: Seconds) | balance(kind: Text)
 
-// `title` is the first two words of the statement.
+// `title` is the first two words of the statement, for messages.
 pub data Commitment { line_number: Int, title: Text, rule: Rule }
+
+// Returns a plan's commitments in the order that they're written.
+pub fn commitments_of(given: Draft) -> List<Commitment> {
+  var made = List<Commitment>(), seen = Set<(Keyword, Text)>()
+  for entry in given.commitments {
+    (keyword, name) = (entry.value.promise.keyword(), entry.value.name)
+    if seen.has((keyword, name)) {
+      fail blame(entry, "'{keyword.word}' is given twice for {name}")
+    }
+
+    seen.add((keyword, name))
+    title = "{keyword.word} {name}"
+    made.push(Commitment { line_number: entry.line_number, title, rule: rule_of(given, entry) })
+  }
+
+  made
+}
+
+fn rule_of(given: Draft, entry: Numbered<CommitmentEntry>) -> Rule {
+  name = entry.value.name
+  match entry.value.promise {
+    :keep => {
+      service = given.services.find_where(each => each.value.name == name)
+        else fail blame(entry, "there's no service {name}")
+      :keep(service)
+    }
+    :gap(_) | :balance if not given.stocks.has(name) => fail blame(entry, "there's no train {name}")
+    :gap(longest) => :gap(name, longest)
+    :balance => :balance(name)
+  }
+}
 
 pub fn first_broken(plan: Plan, remaining: Roster) -> read Commitment? {
   claim (result is none) == all_hold(plan, remaining)

@@ -1,7 +1,7 @@
 // How commitments are read and judged, and how they limit `--cancel` and the suggestions.
 import random
 import server/scenarios { CommandResult, run_command }
-import ./draft { Draft, Mistake, ServiceEntry }
+import ./draft { Mistake, ServiceEntry }
 import ./main { part_of, with_line }
 import ./random_plans
 import ./samples { hourly_at_least, plan_head, plan_with, quarry_head, round_trip, two_round_trips }
@@ -68,6 +68,11 @@ test "a commitment needs a known name, and can't be given twice" {
   )
 
   expect plan_with("{round_trip}\n{statements}") fails Mistake { line_number, message }
+}
+
+test "one name may have a commitment of each kind" {
+  statements = "service railcar down railcar 08:00\nkeep railcar\ngap railcar 5min\nbalance railcar"
+  expect plan_with(statements).commitments.size == 3
 }
 
 test "a kind of train can't have two gaps" with scenarios {

@@ -31,8 +31,14 @@ pub data ServiceEntry {
 
 pub type Promise = keep | gap(Seconds) | balance
 
+pub table Promise.keyword(self) -> Keyword {
+  :keep    => :keep
+  :gap(_)  => :gap
+  :balance => :balance
+}
+
 // `name` is a service's for `keep`, and otherwise a kind of train's.
-pub data CommitmentEntry { keyword: Text, name: Text, promise: Promise }
+pub data CommitmentEntry { name: Text, promise: Promise }
 
 pub data Draft {
   first_station: Text? = none,
@@ -50,22 +56,22 @@ pub data Draft {
   priorities: List<Numbered<Text>> = [],  // each names a kind of train
 }
 
-table Keyword | word: Str    | operands: Str {
-  from        | "from"       | "STATION"
-  to          | "to"         | "STATION"
-  section     | "section"    | "NAME LENGTH SPEED [shared]"
-  gradient    | "gradient"   | "FROM TO PERCENT"
-  limit       | "limit"      | "FROM TO SPEED [down|up]"
-  train       | "train"      | "NAME length=LENGTH speed=SPEED accel=RATE brake=RATE [power=POWER]"
-  service     | "service"    | "NAME down|up TRAIN DEPARTURE [arrives=TIME] [returns=SERVICE] [late=DURATION]"
-  turnaround  | "turnaround" | "DURATION"
-  changeover  | "changeover" | "DURATION"
-  tolerance   | "tolerance"  | "DURATION"
-  clear_by    | "clear-by"   | "TIME"
-  keep        | "keep"       | "SERVICE"
-  gap         | "gap"        | "TRAIN DURATION"
-  balance     | "balance"    | "TRAIN"
-  priority    | "priority"   | "TRAIN"
+pub table Keyword | word: Str    | operands: Str {
+  from            | "from"       | "STATION"
+  to              | "to"         | "STATION"
+  section         | "section"    | "NAME LENGTH SPEED [shared]"
+  gradient        | "gradient"   | "FROM TO PERCENT"
+  limit           | "limit"      | "FROM TO SPEED [down|up]"
+  train           | "train"      | "NAME length=LENGTH speed=SPEED accel=RATE brake=RATE [power=POWER]"
+  service         | "service"    | "NAME down|up TRAIN DEPARTURE [arrives=TIME] [returns=SERVICE] [late=DURATION]"
+  turnaround      | "turnaround" | "DURATION"
+  changeover      | "changeover" | "DURATION"
+  tolerance       | "tolerance"  | "DURATION"
+  clear_by        | "clear-by"   | "TIME"
+  keep            | "keep"       | "SERVICE"
+  gap             | "gap"        | "TRAIN DURATION"
+  balance         | "balance"    | "TRAIN"
+  priority        | "priority"   | "TRAIN"
 }
 
 // The words of one line that haven't been read yet. An option is written as name=value.
@@ -236,8 +242,5 @@ fn Statement.commitment<E>(
 ) -> Numbered<CommitmentEntry> {
   name = @next()
   promise = parse(edit self)
-  Numbered {
-    line_number: @line_number,
-    value: CommitmentEntry { keyword: @keyword.word, name, promise },
-  }
+  Numbered { line_number: @line_number, value: CommitmentEntry { name, promise } }
 }

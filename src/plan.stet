@@ -1,7 +1,7 @@
 // A plan whose parts are known to fit together, so that every service in it can be run.
-import ./commitments { Commitment, Rule }
+import ./commitments { Commitment, commitments_of }
 import ./days
-import ./draft { CommitmentEntry, Draft, Numbered, ServiceEntry, blame, lacks }
+import ./draft { Draft, Numbered, ServiceEntry, blame, lacks }
 import ./interlocking
 import ./motion
 import ./railway { Direction, Line, Stock }
@@ -238,33 +238,4 @@ fn roster_of(entries: [Numbered<ServiceEntry>]) -> Roster {
   }
 
   Roster { diagrams }
-}
-
-fn commitments_of(given: Draft) -> List<Commitment> {
-  var made = List<Commitment>()
-  for entry in given.commitments {
-    CommitmentEntry { keyword, name, .. } = entry.value
-    title = "{keyword} {name}"
-    if made.any(earlier => earlier.title == title) {
-      fail blame(entry, "'{keyword}' is given twice for {name}")
-    }
-
-    made.push(Commitment { line_number: entry.line_number, title, rule: rule_of(given, entry) })
-  }
-
-  made
-}
-
-fn rule_of(given: Draft, entry: Numbered<CommitmentEntry>) -> Rule {
-  name = entry.value.name
-  match entry.value.promise {
-    :keep => {
-      service = given.services.find_where(each => each.value.name == name)
-        else fail blame(entry, "there's no service {name}")
-      :keep(service)
-    }
-    :gap(_) | :balance if not given.stocks.has(name) => fail blame(entry, "there's no train {name}")
-    :gap(longest) => :gap(name, longest)
-    :balance => :balance(name)
-  }
 }
