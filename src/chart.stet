@@ -3,8 +3,9 @@
 import unicode
 import ./outcome { Outcome, Run }
 import ./passing { order_name }
-import ./plan { Plan, Service }
+import ./plan { Plan }
 import ./railway { Line }
+import ./timetable { Service }
 import ./units
 
 pub type Width = Int where 20 <= it <= 1000

@@ -4,9 +4,10 @@ part assurances
 
 import ./days
 import ./draft { CommitmentEntry, Draft, Keyword, Numbered, blame }
-import ./plan { Plan, Service }
+import ./plan { Plan }
 import ./railway { Direction }
 import ./roster { Diagram, Roster }
+import ./timetable { Service }
 import ./units { Seconds }
 
 pub type Rule = keep(service: Size) | gap(kind: Text, longest: Seconds) | balance(kind: Text)

@@ -99,6 +99,24 @@ test "the shared sections are one stretch, with double track at both ends" {
   }
 }
 
+// Each mistake is written above those that are reported ahead of it.
+test "of several mistakes, the one that's reported goes by its kind, and not by its line" {
+  mistakes = [
+    ("keep X", "there's no service X"),
+    ("clear-by 09:00\nclear-by 09:30", "'clear-by' is given twice for day 1"),
+    ("service A up railcar 07:00 returns=Y", "there's no service Y"),
+    ("service B up tram 07:00", "there's no train tram"),
+    ("priority sleeper", "there's no train sleeper"),
+    ("limit 6km 7km 20mph", "the line ends at 6.9km"),
+    ("tolerance", "the line ends too soon; write: tolerance DURATION"),
+  ]
+
+  last = each(0..mistakes.size)
+  statements = mistakes[..last + 1].map(mistake => mistake.0).join("\n")
+  message = mistakes[last].1
+  expect plan_with("{round_trip}\n{statements}") fails Mistake { message, .. }
+}
+
 test "a second clear-by is reported ahead of a commitment that's written before it" {
   statements = """
     keep Ghost

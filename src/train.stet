@@ -4,7 +4,7 @@
 import ./delays { Cause, Ledger }
 import ./motion { Motion }
 import ./outcome { Run }
-import ./plan { Journey, Service }
+import ./timetable { Journey, Service }
 
 pub type Train {
   pub readonly service: Size,
