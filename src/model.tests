@@ -130,7 +130,7 @@ fn Model.signal(edit self, index: Int) {
     }
 
     if @obstacle(@trips[index], is_entering) is some(cause) {
-      return @trips[index].train.hold(cause)
+      return @trips[index].train.refuse(cause)
     }
 
     @trips[index].given += 1

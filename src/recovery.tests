@@ -42,7 +42,7 @@ test "the slow train that blocks the line is canceled, with its return working" 
   expect proposal.outcome.total_delay() == 0
 }
 
-test "on any plan, what's left can be run, and nobody is held too long at the end" (seed: u32) {
+test "on any plan, what's left can be run, and nobody is too late at the end" (seed: u32) {
   set_time_limit(120s)
   check_suggestions(seed)
 }
@@ -95,11 +95,11 @@ fn check_proposal(plan: Plan, group: Group, proposal: Proposal) {
   for run in rerun.runs {
     its_day =
       departures.filter(time => (time < second_day) == (departures[run.service] < second_day))
-    held = run.ledger.charges.filter(
+    knock_on = run.ledger.charges.filter(
       charge => charge.cause is not :late_start | :speed_limits | :schedule
     )
     if its_day.all(time => run.arrived() > time) and run.delay > plan.tolerance {
-      expect held.sum(charge => charge.seconds) <= plan.tolerance
+      expect knock_on.sum(charge => charge.seconds) <= plan.tolerance
     }
   }
 

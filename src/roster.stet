@@ -8,7 +8,7 @@ pub type Diagram { pub readonly outward: Direction, pub readonly workings: List<
   // Every service starts at the station where its train is.
   claim every index, working in @workings { (working.direction == @outward) == (index % 2 == 0) }
 
-// A train that starts the day at the origin of the `outward` direction.
+// A train that starts at the origin of the `outward` direction.
 pub fn Diagram.new(outward: Direction) -> Diagram { Diagram { outward } }
 
 // The direction that the train would leave in after its last service.
@@ -22,7 +22,7 @@ pub fn Diagram.add(edit self, working: Working) {
   @workings.push(working)
 }
 
-// A service that's canceled, with its return working. If it has none, its train ends the day at the
+// A service that's canceled, with its return working. If it has none, its train is left at the
 // wrong station.
 pub data Cancellation { service: Size, return_working: Size? }
 
@@ -43,7 +43,7 @@ fn Diagram.cancel(edit self, index: Size) -> Cancellation {
   claim @workings
     == (old @workings)[..index] + (old @workings)[min(index + 2, old @workings.size)..]
 
-  // A canceled round trip leaves the train to end the day where it would have.
+  // A canceled round trip leaves the train to finish where it would have.
   claim if result.return_working is not none { @next_direction() == (old self).next_direction() }
 
   cancellation = Cancellation {
@@ -79,7 +79,7 @@ pub fn Roster.inbound_of(self, service: Size) -> Size? {
   none
 }
 
-// Works through each train's day from its start, so the order of `named` doesn't matter, and
+// Works through each train's diagram from its start, so the order of `named` doesn't matter, and
 // naming a return working along with its service cancels nothing more.
 pub fn Roster.cancel_all(edit self, named: [Size]) -> List<Cancellation> {
   // Each train loses the named services and their return workings, and the result lists those.
@@ -141,28 +141,30 @@ spec fn Diagram.is_left_of(self, before: Diagram, named: [Size]) -> Bool {
   @outward == before.outward and @workings == kept(before.workings, named)
 }
 
-// What's left of a train's day, if each named service takes the one after it.
-spec fn kept(day: [Working], named: [Size]) -> [Working] {
-  claim every index, working in day { is_at_risk(day, index, named) or result.has(working) }
+// What's left of a train's diagram, if each named service takes the one after it.
+spec fn kept(workings: [Working], named: [Size]) -> [Working] {
+  claim every index, working in workings {
+    is_at_risk(workings, index, named) or result.has(working)
+  }
 
-  first = day.first() else return []
-  if not named.has(first.service) { return [first] + kept(day[1..], named) }
-  kept(day[min(2, day.size)..], named)
+  first = workings.first() else return []
+  if not named.has(first.service) { return [first] + kept(workings[1..], named) }
+  kept(workings[min(2, workings.size)..], named)
 }
 
-spec fn canceled(day: [Working], named: [Size]) -> [Cancellation] {
+spec fn canceled(workings: [Working], named: [Size]) -> [Cancellation] {
   claim if named.is_empty() { result.is_empty() }
 
-  first = day.first() else return []
-  if not named.has(first.service) { return canceled(day[1..], named) }
-  [Cancellation { service: first.service, return_working: day.get(1)?.service }]
-    + canceled(day[min(2, day.size)..], named)
+  first = workings.first() else return []
+  if not named.has(first.service) { return canceled(workings[1..], named) }
+  [Cancellation { service: first.service, return_working: workings.get(1)?.service }]
+    + canceled(workings[min(2, workings.size)..], named)
 }
 
-spec fn is_at_risk(day: [Working], index: Int, named: [Size]) -> Bool {
-  require 0 <= index < day.size
+spec fn is_at_risk(workings: [Working], index: Int, named: [Size]) -> Bool {
+  require 0 <= index < workings.size
 
-  named.has(day[index].service) or (index > 0 and named.has(day[index - 1].service))
+  named.has(workings[index].service) or (index > 0 and named.has(workings[index - 1].service))
 }
 
 spec fn Diagram.times_worked(self, service: Size) -> Int {
@@ -178,11 +180,11 @@ spec fn times_listed(cancellations: [Cancellation], service: Size) -> Int {
     + cancellations.count(each => each.return_working == service)
 }
 
-proof fn unnamed_start_is_kept(day: [Working], count: Int, named: [Size]) {
-  require 0 <= count <= day.size
-  require every index in 0..count { not named.has(day[index].service) }
-  claim kept(day, named) == day[..count] + kept(day[count..], named)
-  claim canceled(day, named) == canceled(day[count..], named)
+proof fn unnamed_start_is_kept(workings: [Working], count: Int, named: [Size]) {
+  require 0 <= count <= workings.size
+  require every index in 0..count { not named.has(workings[index].service) }
+  claim kept(workings, named) == workings[..count] + kept(workings[count..], named)
+  claim canceled(workings, named) == canceled(workings[count..], named)
 
-  if count > 0 { unnamed_start_is_kept(day[1..], count - 1, named) }
+  if count > 0 { unnamed_start_is_kept(workings[1..], count - 1, named) }
 }

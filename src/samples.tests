@@ -68,7 +68,7 @@ pub const meeting = "service D down railcar 08:00\nservice U up railcar 08:00"
 // U passes its delay on to R.
 pub const meeting_and_return = "{meeting} returns=R\nservice R down railcar 08:12"
 
-// E is early. The others queue at both ends behind a long train, and meet every kind of hold.
+// E is early. The others queue at both ends behind a long train, and meet every kind of wait.
 pub const busy_morning = """
   train freight length=1100m speed=72km/h accel=0.5m/s2 brake=0.5m/s2
   limit 3km 3.4km 36km/h up

@@ -19,7 +19,7 @@ data Clearance { service: Size, time: Int }
 
 // One direction's trains. `running` matches the holds of the interlocking's road, place for place.
 type Side {
-  waiting: List<Departure> = [],  // in the order that they'll leave
+  at_origin: List<Departure> = [],  // in the order that they'll leave
   running: List<Train> = [],
   last_departed: Size? = none,
   last_clearance: Clearance? = none,
@@ -89,15 +89,15 @@ fn Simulation.queue(edit self, service: Size, inbound: Size?) {
     ready = turned
   }
 
-  edit waiting = @side(booked.direction).waiting
-  place = waiting.partition_point(other => (other.ready, other.service) < (ready, service))
-  waiting.insert(place, Departure { service, ready, ledger })
+  edit departures = @side(booked.direction).at_origin
+  place = departures.partition_point(other => (other.ready, other.service) < (ready, service))
+  departures.insert(place, Departure { service, ready, ledger })
 }
 
 // Returns none when every service has arrived.
 fn Simulation.next_busy_second(self) -> Int? {
   if @sides.any(side => not side.running.is_empty()) { return @now }
-  max(@now, try @sides.filter_map(side => side.waiting.first()?.ready).min())
+  max(@now, try @sides.filter_map(side => side.at_origin.first()?.ready).min())
 }
 
 fn Simulation.step(edit self) {
@@ -111,7 +111,7 @@ fn Simulation.step(edit self) {
 }
 
 fn Simulation.depart(edit self, direction: Direction) {
-  next = @side(direction).waiting.first() else return
+  next = @side(direction).at_origin.first() else return
   if next.ready > @now { return }
   journey = @plan.services[next.service].journey
   if not @interlocking.depart(direction, next.service, journey.route.stock.length) { return }
@@ -119,9 +119,9 @@ fn Simulation.depart(edit self, direction: Direction) {
   now = @now
   stop = @interlocking.road(direction).signals.positions[1]
   edit side = @side(direction)
-  var departure = side.waiting.remove(0)
+  var departure = side.at_origin.remove(0)
   if now > departure.ready {
-    ahead = side.last_departed else panic("a train was held on an empty line")
+    ahead = side.last_departed else panic("a train was kept at its origin on an empty line")
     departure.ledger.charge(:following(ahead), now - departure.ready)
   }
 
@@ -133,7 +133,7 @@ fn Simulation.depart(edit self, direction: Direction) {
 fn Simulation.signal(edit self, direction: Direction, place: Size) {
   while @side(direction).running[place].needs_next_section() {
     if @request_section(direction, place) is some(cause) {
-      @side(direction).running[place].hold(cause)
+      @side(direction).running[place].refuse(cause)
       return
     }
   }
@@ -157,7 +157,7 @@ fn Simulation.request_section(edit self, direction: Direction, place: Size) -> C
   }
 
   is_entering = signal == @interlocking.road(direction).signals.entry
-  if is_entering and @reason_to_hold(direction, place) is some(cause) { return cause }
+  if is_entering and @reason_to_refuse(direction, place) is some(cause) { return cause }
   if @interlocking.advance(direction, place) is some(refusal) { return cause_of(refusal) }
 
   if is_entering {
@@ -178,26 +178,26 @@ spec fn Simulation.is_at_entry(self, direction: Direction, place: Size) -> Bool 
 
 spec fn Simulation.has_priority_waiting(self, direction: Direction) -> Bool {
   any place, train in @trains(direction) {
-    train.journey.route.stock.has_priority and train.is_held() and @is_at_entry(direction, place)
+    train.journey.route.stock.has_priority and train.is_refused() and @is_at_entry(direction, place)
   }
 }
 
-spec fn Simulation.is_held_at_entry(self, direction: Direction, service: Size) -> Bool {
+spec fn Simulation.is_waiting(self, direction: Direction, service: Size) -> Bool {
   signals = @interlocking.road(direction).signals
   any train in @trains(direction) {
     train.service == service
-      and train.is_held()
+      and train.is_refused()
       and train.motion.stop() == signals.positions[signals.entry]
   }
 }
 
 // Why a train can't have the shared track yet. Of several reasons, a safety rule comes first.
-fn Simulation.reason_to_hold(self, direction: Direction, place: Size) -> Cause? {
+fn Simulation.reason_to_refuse(self, direction: Direction, place: Size) -> Cause? {
   require place < @interlocking.road(direction).holds.size
 
-  // Safety aside, a train is only held for one that has been refused the shared track.
+  // Safety aside, a train only gives way to one that has been refused the shared track.
   claim if result is some(:opposing(rival)) and @interlocking.refusal(direction, place) is none {
-    @is_held_at_entry(direction.opposite(), rival)
+    @is_waiting(direction.opposite(), rival)
   }
 
   // A train with priority never gives way to an ordinary one.
@@ -224,7 +224,7 @@ fn Simulation.waiting_at_entry(self, direction: Direction) -> read Train? {
   road = @interlocking.road(direction)
   place = try road.holds.find_where(hold => hold.front == road.signals.entry)
   train = @side(direction).running[place]
-  if train.is_held() { train } else { none }
+  if train.is_refused() { train } else { none }
 }
 
 fn cause_of(refusal: Refusal) -> Cause {

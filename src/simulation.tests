@@ -77,7 +77,7 @@ test "a train gives way to one that's waiting, and not to one that's still on it
   expect runs.map(each => each.service) == order
 }
 
-test "no train is held for a distant one, whatever the order" (meters: u16, lead: u8) {
+test "no train gives way to a distant one, whatever the order" (meters: u16, lead: u8) {
   (way, other_way, approach) = each(("down", "up", "B2"), ("up", "down", "A2"))
   line = plan_head.replace("{approach} 1km", "{approach} {7000 + Int(meters) / 8}m")
   plan = Plan.parse("""
@@ -196,7 +196,7 @@ test "a group goes ahead of a waiting train, and then gives way" with scenarios 
   })
 }
 
-test "a train is held at the entry until the long train ahead gives up its berth" {
+test "a train waits at the entry until the long train ahead gives up its berth" {
   runs = runs_of("""
     train freight length=1100m speed=72km/h accel=0.5m/s2 brake=0.5m/s2
     service F down freight 08:00

@@ -13,7 +13,7 @@ fn links_to(run: Run) -> List<Link> {
 }
 
 // Starts at the worst knock-on delay, and follows each service's largest cause back to a train that
-// nobody held. Returns the links in the order that they happened.
+// nobody delayed. Returns the links in the order that they happened.
 fn worst_chain(outcome: Outcome) -> List<Link> {
   worst = outcome.runs.max_by(run => run.ledger.knock_on()) else return []
   var chain = List<Link>(), victim = worst.service

@@ -16,7 +16,7 @@ pub type Train {
   clear_seconds: Size = 0,   // how long a clear run takes to get this far
   losses: List<Cause> = [],  // one for each second that it's behind a clear run
   pub admitted: Int? = none,
-  held_by: Cause? = none,
+  refused_for: Cause? = none,
   slowed_by: Cause? = none,
 }
 
@@ -35,17 +35,18 @@ pub fn Train.has_priority(self) -> Bool { @journey.route.stock.has_priority }
 
 pub fn Train.needs_next_section(self) -> Bool { @motion.is_checked(@journey.route) }
 
-pub fn Train.hold(edit self, cause: Cause) {
-  if @held_by is none { @slowed_by = cause }
-  @held_by = cause
+// Records why it can't have the section that it has asked for.
+pub fn Train.refuse(edit self, cause: Cause) {
+  if @refused_for is none { @slowed_by = cause }
+  @refused_for = cause
 }
 
 // Whether it has asked for its next section, and has yet to be given it.
-pub fn Train.is_held(self) -> Bool { @held_by is not none }
+pub fn Train.is_refused(self) -> Bool { @refused_for is not none }
 
 // With no signal to stop at, the train may run into the far station.
 pub fn Train.authorize(edit self, signal: Int?) {
-  @held_by = none
+  @refused_for = none
   @motion.authorize(@journey.route, signal else @journey.route.finish)
 }
 
@@ -71,7 +72,7 @@ pub fn Train.step(edit self) {
   lost = @positions.size - @clear_seconds
   @losses.truncate(max(lost, 0))
   if lost > @losses.size {
-    @losses.push(@held_by else @slowed_by else panic("time was lost on green signals"))
+    @losses.push(@refused_for else @slowed_by else panic("time was lost on green signals"))
   }
 }
 

@@ -4,7 +4,7 @@ import ./samples { plan_with }
 fn Train.wait(edit self, cause: Cause, seconds: Int) {
   while not @needs_next_section() { @step() }
   for _ in 0..seconds {
-    @hold(cause)
+    @refuse(cause)
     @step()
   }
 }
