@@ -98,17 +98,12 @@ test "on any plan, the advice cancels just what it names, keeps every commitment
   has_commitments: Bool,
 ) with scenarios {
   set_time_limit(120s)
-  drawn = if has_commitments {
-    random_plans.committed_plan_text(seed)
-  } else {
-    random_plans.plan_text(seed)
-  }
-
-  text = drawn.replace("T1.", "-T1.")
+  drawn = random_plans.draw(seed, if has_commitments { :committed } else { :ordinary })
+  text = drawn.text.replace("T1.", "-T1.")
   services = Plan.parse(text).services
   cancel = own.map(pick => "--cancel={services[Int(pick) % services.size].name}") else ""
   with_line(text, "", () => {
-    before = run_command("plan --group 1 --show {1 + Int(seed) % 3} {cancel}")
+    before = run_command("plan --group 1 --show {drawn.group} {cancel}")
     if before.exit_code != 0 { expect before.stderr.contains("--cancel breaks") }
     expect before.stdout.contains("To try it") == before.stdout.contains("canceled it clears")
     (_, some(advice)) = before.stdout.cut_text("To try it, use ") else return

@@ -29,7 +29,7 @@ test "a wait is an upright line, and an empty night is left out" {
 }
 
 test "every service is labeled at both ends, at any scale" (seed: u32, scale: Scale) {
-  plan = Plan.parse(random_plans.plan_text(seed))
+  plan = random_plans.draw(seed).plan
   text = draw(plan, simulation.run(plan, plan.roster, 2), scale)
   for service in plan.services { expect text.count(service.name) == 2 }
 }

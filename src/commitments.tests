@@ -182,8 +182,8 @@ test "commitments may leave no way to clear the backlog" with scenarios {
 }
 
 test "on any plan, commitments are judged as a plain reading of the file would" (seed: u32) {
-  text = random_plans.committed_plan_text(seed)
-  (given, plan) = (Draft.parse(text), Plan.parse(text))
+  drawn = random_plans.draw(seed, :committed)
+  (given, plan) = (Draft.parse(drawn.text), drawn.plan)
   var rng = random.new(seed)
   for _ in 0..20 {
     var remaining = copy plan.roster, gone = List<Text>()

@@ -2,7 +2,8 @@
 import server/scenarios
 import ./commitments
 import ./main { part_of, with_line }
-import ./recovery { check_suggestions, committed_plan, suggested }
+import ./random_plans
+import ./recovery { check_suggestions, draw_committed, suggested }
 import ./samples { plan_with, quarry_head }
 import ./simulation
 import ./units { minute_text }
@@ -59,7 +60,7 @@ test "the candidates are the overdue services, and those whose delay reached the
 
 // In the first three plans, one for each passing order, two of the first choices are needless.
 test "every needless cancellation is taken back" {
-  check_suggestions(each(180, 661, 1976, 28, 143))
+  check_suggestions(random_plans.draw(each(180, 661, 1976, 28, 143)))
 }
 
 // One train falls further behind on each of 100 trips, and the last four miss the deadline.
@@ -78,7 +79,7 @@ test "a way to remove a service is found just if an allowed cancellation takes i
   seed: u32,
   own: u8?,
 ) {
-  plan = committed_plan(seed, own)
+  plan = draw_committed(seed, own).plan
   remaining = plan.roster
   for unwanted in remaining.services() {
     ways = remaining.services().filter(named => {

@@ -1,11 +1,42 @@
 // Makes up small, crowded plans, with ties, tiny sections, long trains and abrupt gradients.
 import random { Rng }
+import ./outcome { Outcome }
+import ./passing { Group }
+import ./plan { Plan }
+import ./simulation
 import ./units { minute_text }
 
-fn pick(edit rng: Rng, choices: [Int]) -> Int { choices[rng.below(choices.size)] }
+pub const second_day = 27 * 3600
+const end_of_first_day = second_day - 10 * 60
+
+pub type Shape =
+  | ordinary
+  | overnight  // It runs on into day 2.
+  | committed  // It has at least one commitment.
+  | extreme    // Its values are at the ends of their ranges.
+
+// A random plan, and a passing order to run it under.
+pub data Drawn { text: Text, plan: Plan, group: Group }
+
+// Some tests name seeds that once found a fault, so a seed has to keep drawing the same plan.
+pub fn draw(seed: u32, shape: Shape = :ordinary, has_priority: Bool = false) -> Drawn {
+  plain = match shape {
+    :ordinary => plan_text(seed)
+    :overnight => plan_text(seed, end_of_first_day)
+    :committed => committed_plan_text(seed)
+    :extreme => extreme_plan_text(seed)
+  }
+
+  text = if has_priority { with_priority(plain, seed) } else { plain }
+  Drawn { text, plan: Plan.parse(text), group: 1 + Int(seed) % 3 }
+}
+
+pub fn Drawn.run(self) -> Outcome { simulation.run(@plan, @plan.roster, @group) }
+
+pub fn pick(edit rng: Rng, choices: [Int]) -> Int { choices[rng.below(choices.size)] }
 
 // The services are booked in the 40 minutes from `start`.
-pub fn plan_text(seed: u32, start: Int = 0) -> Text {
+fn plan_text(seed: u32, start: Int = 0) -> Text {
   var rng = random.new(seed), lines: List<Text> = ["from Ash", "to Bay"], lengths = [0, 0, 0]
   for part, track in ["", "shared", ""] {
     for _ in 0..=rng.below(4) {
@@ -44,9 +75,9 @@ pub fn plan_text(seed: u32, start: Int = 0) -> Text {
 }
 
 // A plan with at least one commitment. Half of them run past 27:00.
-pub fn committed_plan_text(seed: u32) -> Text {
+fn committed_plan_text(seed: u32) -> Text {
   var rng = random.new(~seed), promises = List<Text>()
-  text = plan_text(seed, start: pick(edit rng, [0, 27 * 3600 - 10 * 60]))
+  text = plan_text(seed, start: pick(edit rng, [0, end_of_first_day]))
   for line in text.lines() {
     if line.words().list() is ["service", name, ..] and rng.chance(0.15) {
       promises.push("keep {name}")
@@ -67,7 +98,7 @@ pub fn committed_plan_text(seed: u32) -> Text {
 }
 
 // Gives priority to one of a random plan's two kinds of train, or sometimes to both.
-pub fn with_priority(text: Str, seed: u32) -> Text {
+fn with_priority(text: Str, seed: u32) -> Text {
   var rng = random.new(~seed)
   if rng.chance(0.1) { return "priority K1\n{text}\npriority K0" }
   "{text}\npriority K{rng.below(2)}"
@@ -94,7 +125,7 @@ fn diagram_lines(edit rng: Rng, diagram: Int, start: Int = 0) -> List<Text> {
 
 // A short line whose values are at the ends of their ranges, with gradients that its train can only
 // just start and stop on.
-pub fn extreme_plan_text(seed: u32) -> Text {
+fn extreme_plan_text(seed: u32) -> Text {
   var rng = random.new(seed), lines: List<Text> = ["from Ash", "to Bay"], lengths = [0, 0, 0]
   for part, track in ["", "shared", ""] {
     for _ in 0..=rng.below(3) {

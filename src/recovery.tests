@@ -1,23 +1,24 @@
 // What holds of the suggestions, whichever search finds them.
 import ./audit
 import ./proposal { may_cancel }
-import ./random_plans
+import ./random_plans { Drawn, second_day }
 import ./roster { Cancellation }
 import ./samples { meeting, plan_with }
 import ./simulation
-
-const second_day = 27 * 3600
 
 pub fn suggested(plan: Plan, group: Group) -> Proposal {
   suggest(plan, group) else panic("no cancellations were found")
 }
 
 // `own` picks a service that the planner has canceled already, if that's allowed.
-pub fn committed_plan(seed: u32, own: u8?) -> Plan {
-  var plan = Plan.parse(random_plans.committed_plan_text(seed))
-  service = Int(own else return plan) % plan.services.size
-  if may_cancel(plan, plan.roster, service) { _ = plan.roster.cancel_all([service]) }
-  plan
+pub fn draw_committed(seed: u32, own: u8?) -> Drawn {
+  var drawn = random_plans.draw(seed, :committed)
+  service = Int(own else return drawn) % drawn.plan.services.size
+  if may_cancel(drawn.plan, drawn.plan.roster, service) {
+    _ = drawn.plan.roster.cancel_all([service])
+  }
+
+  drawn
 }
 
 test "nothing is canceled if the backlog clears" {
@@ -44,19 +45,17 @@ test "the slow train that blocks the line is canceled, with its return working" 
 
 test "on any plan, what's left can be run, and nobody is too late at the end" (seed: u32) {
   set_time_limit(120s)
-  check_suggestions(seed)
+  check_suggestions(random_plans.draw(seed))
 }
 
 test "the suggestions clear both days of a plan that runs past 27:00" (seed: u32) {
   set_time_limit(120s)
-  check_suggestions(seed, start: second_day - 10 * 60)
+  check_suggestions(random_plans.draw(seed, :overnight))
 }
 
 test "the suggestions clear a plan with priority, by its rules" (seed: u32) {
   set_time_limit(120s)
-  plan = Plan.parse(random_plans.with_priority(random_plans.plan_text(seed), seed))
-  group = 1 + Int(seed) % 3
-  check_proposal(plan, group, suggested(plan, group))
+  check_suggestions(random_plans.draw(seed, has_priority: true))
 }
 
 test "on any plan, suggestions keep its commitments, and one that would do isn't missed" (
@@ -64,8 +63,7 @@ test "on any plan, suggestions keep its commitments, and one that would do isn't
   own: u8?,
 ) {
   set_time_limit(120s)
-  plan = committed_plan(seed, own)
-  group = 1 + Int(seed) % 3
+  Drawn { plan, group, .. } = draw_committed(seed, own)
   if suggest(plan, group) is some(proposal) { return check_proposal(plan, group, proposal) }
 
   for service in 0..plan.services.size {
@@ -74,9 +72,8 @@ test "on any plan, suggestions keep its commitments, and one that would do isn't
   }
 }
 
-pub fn check_suggestions(seed: u32, start: Int = 0) {
-  plan = Plan.parse(random_plans.plan_text(seed, start))
-  group = 1 + Int(seed) % 3
+pub fn check_suggestions(drawn: Drawn) {
+  Drawn { plan, group, .. } = drawn
   expect plan.roster.services().size == plan.services.size
   check_proposal(plan, group, suggested(plan, group))
 }

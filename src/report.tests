@@ -3,7 +3,6 @@ import server/scenarios
 import ./main { part_of, with_line, with_plan }
 import ./random_plans
 import ./samples { busy_morning, harden_head, meeting_and_return }
-import ./simulation
 
 test "the orders are compared, and the delays are explained" with scenarios {
   with_plan(meeting_and_return, () => {
@@ -99,8 +98,8 @@ fn is_described_by(verdict: Str, plan: Plan, run: Run) -> Bool {
 }
 
 test "on any plan, a verdict counts just the trains that its words describe" (seed: u32) {
-  plan = Plan.parse(random_plans.plan_text(seed))
-  outcome = simulation.run(plan, plan.roster, 1 + Int(seed) % 3)
+  drawn = random_plans.draw(seed)
+  (plan, outcome) = (drawn.plan, drawn.run())
   verdict = suggestions(plan, outcome, none).lines()[1]
   count = outcome.runs.count(run => is_described_by(verdict, plan, run))
   expect verdict.contains(if count == 0 { "no train arrives" } else { ": {count} train" })

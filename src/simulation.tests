@@ -3,7 +3,7 @@ import ./audit
 import ./delays { Charge }
 import ./main { part_of, with_line }
 import ./model
-import ./random_plans
+import ./random_plans { Drawn, Shape }
 import ./samples { local_head, meeting, plan_head, plan_with }
 
 pub fn runs_of(statements: Str, group: Group = 1) -> List<Run> {
@@ -208,8 +208,8 @@ test "a train waits at the entry until the long train ahead gives up its berth" 
 }
 
 fn audit_random_plan(seed: u32) {
-  plan = Plan.parse(random_plans.plan_text(seed))
-  audit.check_rules(plan, plan.roster, run(plan, plan.roster, 1 + Int(seed) % 3))
+  drawn = random_plans.draw(seed)
+  audit.check_rules(drawn.plan, drawn.plan.roster, drawn.run())
 }
 
 test "any plan is run to the end within the rules" (seed: u32) { audit_random_plan(seed) }
@@ -226,16 +226,13 @@ test "a signal's curve that dips below the last one's doesn't make a train brake
 
 test "trains move and are blamed just as a plain signaler would have them" (seed: u32) {
   set_time_limit(120s)
-  plan = Plan.parse(random_plans.plan_text(seed))
-  compare_with_model(plan, run(plan, plan.roster, 1 + Int(seed) % 3))
+  drawn = random_plans.draw(seed)
+  compare_with_model(drawn.plan, drawn.run())
 }
 
 test "a plan at the ends of the ranges is run by the same rules" (seed: u32) {
   set_time_limit(120s)
-  plan = Plan.parse(random_plans.extreme_plan_text(seed))
-  actual = run(plan, plan.roster, 1 + Int(seed) % 3)
-  audit.check_rules(plan, plan.roster, actual)
-  compare_with_model(plan, actual)
+  audit_and_compare(random_plans.draw(seed, :extreme))
 }
 
 test "a plan with priority is run within the rules, and as a plain signaler would" (
@@ -243,16 +240,14 @@ test "a plan with priority is run within the rules, and as a plain signaler woul
   is_extreme: Bool,
 ) {
   set_time_limit(120s)
-  text = if is_extreme {
-    random_plans.extreme_plan_text(seed)
-  } else {
-    random_plans.plan_text(seed)
-  }
+  shape = if is_extreme { Shape.extreme } else { Shape.ordinary }
+  audit_and_compare(random_plans.draw(seed, shape, has_priority: true))
+}
 
-  plan = Plan.parse(random_plans.with_priority(text, seed))
-  actual = run(plan, plan.roster, 1 + Int(seed) % 3)
-  audit.check_rules(plan, plan.roster, actual)
-  compare_with_model(plan, actual)
+fn audit_and_compare(drawn: Drawn) {
+  actual = drawn.run()
+  audit.check_rules(drawn.plan, drawn.plan.roster, actual)
+  compare_with_model(drawn.plan, actual)
 }
 
 fn compare_with_model(plan: Plan, actual: Outcome) {

@@ -1,7 +1,8 @@
 // Which cancellation is suggested when one would do.
 import server/scenarios
 import ./main { part_of, with_line }
-import ./recovery { committed_plan, suggested }
+import ./random_plans { Drawn }
+import ./recovery { draw_committed, suggested }
 import ./samples { harden_head, local_head, plan_with, quarry_head, two_equal_ways }
 import ./simulation
 import ./units { minute_text }
@@ -132,10 +133,10 @@ test "on any plan, if one cancellation would do, the best such one is suggested"
   has_commitments: Bool,
 ) {
   set_time_limit(120s)
-  var plan = committed_plan(seed, own)
-  if not has_commitments { plan.commitments.clear() }
-  group = 1 + Int(seed) % 3
-  if backlog.clears(plan, simulation.run(plan, plan.roster, group)) { return }
+  var drawn = draw_committed(seed, own)
+  if not has_commitments { drawn.plan.commitments.clear() }
+  Drawn { plan, group, .. } = drawn
+  if backlog.clears(plan, drawn.run()) { return }
 
   var ways = List<(Int, Int, Int, Int)>()
   for index, service in plan.services {

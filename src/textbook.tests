@@ -2,6 +2,7 @@
 // and shares nothing with the routes or the motion.
 import random { Rng }
 import ./railway { Direction, Gradient, Limit, Line, Section, Stock }
+import ./random_plans { pick }
 
 // Every distance in the line has to be in whole meters.
 pub fn running_seconds(line: Line, stock: Stock, direction: Direction) -> F64 {
@@ -60,8 +61,6 @@ fn ground_of(line: Line, direction: Direction) -> List<Meter> {
 
   if direction is :down { ground } else { ground.reversed() }
 }
-
-fn pick(edit rng: Rng, choices: [Int]) -> Int { choices[rng.below(choices.size)] }
 
 // An everyday line and train. The gradients may be as close together as a survey's, and take up to
 // four fifths of the train's brakes.
