@@ -88,19 +88,17 @@ test "the verdict's reason allows for slack in a booking" with scenarios {
   })
 }
 
-// Takes a verdict at its word: a train counts if it's over the tolerance by each measure named.
-fn is_described_by(verdict: Str, plan: Plan, run: Run) -> Bool {
-  names_knock_on = verdict.contains("knock-on delay")
-  names_delay = verdict.replace("knock-on delay", "").contains("delay")
-  run.arrived() > plan.deadline(plan.day_of(run.service))
-    and (not names_knock_on or run.ledger.knock_on() > plan.tolerance)
-    and (not names_delay or run.delay > plan.tolerance)
-}
-
 test "on any plan, a verdict counts just the trains that its words describe" (seed: u32) {
   drawn = random_plans.draw(seed)
   (plan, outcome) = (drawn.plan, drawn.run())
   verdict = suggestions(plan, outcome, none).lines()[1]
-  count = outcome.runs.count(run => is_described_by(verdict, plan, run))
+  expect verdict.ends_with("with delay and knock-on delay both over {span_text(plan.tolerance)}.")
+
+  count = outcome.runs.count(run => {
+    run.arrived() > plan.deadline(plan.day_of(run.service))
+      and run.delay > plan.tolerance
+      and run.ledger.knock_on() > plan.tolerance
+  })
+
   expect verdict.contains(if count == 0 { "no train arrives" } else { ": {count} train" })
 }
