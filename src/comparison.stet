@@ -26,6 +26,8 @@ pub fn Comparison.new(plan: Plan, groups: [Group]) -> Comparison {
   // No report is made of a timetable that breaks a commitment.
   proved require commitments.all_hold(plan, plan.roster)
 
+  claim groups.has(result.best)
+
   // When no order clears, none has suggestions that cancel fewer services than the best one's.
   claim if every each in result.outcomes { not backlog.clears(plan, each) } {
     every group in groups {
