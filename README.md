@@ -192,9 +192,9 @@ way to it, under every order and in the search for cancellations. So it may go a
 direction's group is full, or cut the other's short. It counts in a group like any other train. If
 the trains at both ends have priority, the passing order decides between them.
 
-It delays nobody until it asks, and within a second the down train still asks first. It overtakes
-nothing, lends no priority to the trains ahead of it, and still waits for the changeover. `priority`
-isn't a commitment, so it doesn't protect a service from being canceled.
+Nobody gives way to it until it asks, and within a second the down train still asks first. It
+overtakes nothing, lends no priority to the trains ahead of it, and still waits for the changeover.
+`priority` isn't a commitment, so it doesn't protect a service from being canceled.
 
 ### Commitments
 

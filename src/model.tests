@@ -1,6 +1,7 @@
-// A slow, plain signaler that follows NOTES.md. It has no interlocking, queues or turn counter, and
-// makes each decision afresh, from where the trains are and what has happened so far. It shares
-// Train with the simulation, so it checks who moves when and who's blamed, but not the physics.
+// A slow, plain signaler that follows README.md and NOTES.md. It has no interlocking, queues or
+// turn counter, and makes each decision afresh, from where the trains are and what has happened so
+// far. It shares Train with the simulation, so it checks who moves when and who's blamed, but not
+// the physics.
 import ./delays { Cause, Ledger }
 import ./outcome { Run }
 import ./plan { Plan }

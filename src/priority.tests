@@ -220,7 +220,7 @@ test "a train with priority keeps the turn while it waits for room to clear" {
   expect runs[2].ledger.charges[1].seconds == 20
 }
 
-test "an express that hasn't asked yet delays nobody" with scenarios {
+test "nobody gives way to an express that hasn't asked yet" with scenarios {
   timetable = """
     service D1 down local 08:00
     service D2 down local 08:02
