@@ -48,7 +48,7 @@ fn cancel_one_more(plan: Plan, proposal: Proposal, candidates: [Size]) -> Propos
 }
 
 // The allowed cancellations that would each remove one of these services.
-fn ways_to_remove(plan: Plan, remaining: Roster, take unwanted: List<Size>) -> List<Size> {
+fn ways_to_remove(plan: Plan, remaining: Roster, unwanted: [Size]) -> List<Size> {
   ways = parallel.map(unwanted, service => way_to_remove(plan, remaining, service))
   Set.of(ways.filter_map(way => way)).keys()
 }
